@@ -1,0 +1,22 @@
+# Notes
+
+## Open questions about the spec
+- **What does "each call returns the next state" ask for?** `step` does just that. The named
+  methods make the same changes in place, since a coordinator that's a field of something else
+  would otherwise be copied on every call.
+- **What if one waiter asks twice?** Each request counts as a waiter of its own, with its own ticket
+  and its own outcome. The user's waiter values are never compared.
+- **Does a repeated completion change nothing at all?** Like every call it reports the time, so it
+  delivers the timeouts that are due by then. It does nothing else.
+
+## Rules that must always hold
+1. Every waiter gets exactly one outcome. Nobody is answered twice, and nobody is forgotten.
+2. A waiter's outcome is whichever came first of its work's result or failure, its own deadline and
+   its own cancellation.
+3. Requests for a key share the work that's under way for it, so the work is done once.
+4. Work is abandoned when its last waiter leaves, and never before. One impatient caller doesn't
+   harm another.
+5. After a key is invalidated, no new request gets an answer from the earlier work, and those who
+   were already waiting stay with it.
+6. A repeated completion, or one from abandoned work, changes nothing, even if newer work has the
+   same key.
