@@ -1,0 +1,57 @@
+type Flights = Coordinator<Text, Text, Int, Text>
+
+// Puts a call's actions into words, so that a test can check all of them at once.
+fn described(actions: Actions<Text, Text, Int, Text>) -> List<Text> {
+  actions.start.map(work => "start {work.key} #{Int(work.attempt)}")
+    + actions.deliver.map(delivery => match delivery.outcome {
+      :ok(value) => "{delivery.waiter} gets {value.value}"
+      :failed(failure) => "{delivery.waiter} fails: {failure.value}"
+    })
+}
+
+test "requests for one key share its work, and other keys get their own" {
+  var flights = Flights.new()
+  expect described(flights.request("a", "ann").1) == ["start a #0"]
+  expect described(flights.request("b", "bo").1) == ["start b #1"]
+  expect described(flights.request("a", "cy").1) == []
+  expect flights.waiter_count() == 3 and flights.work_count() == 2
+  expect described(flights.complete(Attempt(0), :ok(7))) == ["ann gets 7", "cy gets 7"]
+  expect described(flights.complete(Attempt(1), :ok(8))) == ["bo gets 8"]
+  expect flights.waiter_count() == 0 and flights.work_count() == 0
+}
+
+test "a failure reaches every waiter, and the next request tries again" {
+  var flights = Flights.new()
+  _ = flights.request("a", "ann")
+  _ = flights.request("a", "bo")
+  expect described(flights.complete(Attempt(0), :failed("down")))
+    == ["ann fails: down", "bo fails: down"]
+
+  expect described(flights.request("a", "cy").1) == ["start a #1"]
+}
+
+test "a repeated completion doesn't answer for newer work with the same key" {
+  var flights = Flights.new()
+  _ = flights.request("a", "ann")
+  _ = flights.complete(Attempt(0), :ok(7))
+  _ = flights.request("a", "bo")
+  expect described(flights.complete(Attempt(0), :ok(7))) == []
+  expect described(flights.complete(Attempt(1), :ok(8))) == ["bo gets 8"]
+}
+
+test "a waiter that asks twice gets an outcome for each ticket" {
+  var flights = Flights.new()
+  (first, _) = flights.request("a", "ann")
+  (second, _) = flights.request("a", "ann")
+  expect first != second
+  expect flights.complete(Attempt(0), :ok(7)).deliver.map(each => each.ticket) == [first, second]
+}
+
+unique type Connection { port_number: Int }
+
+test "waiters and results needn't be copyable" {
+  var flights = Coordinator<Int, Connection, Connection, Text>.new()
+  _ = flights.request(1, Connection { port_number: 80 })
+  actions = flights.complete(Attempt(0), :ok(Connection { port_number: 443 }))
+  expect actions.deliver.map(each => each.waiter.port_number) == [80]
+}
