@@ -38,6 +38,8 @@ pub fn Roster.waiter_count(self) -> Size { @waits.size }
 
 pub fn Roster.work_count(self) -> Size { @flights.size }
 
+pub fn Roster.is_waiting(self, ticket: Ticket) -> Bool { @waits.has(ticket) }
+
 // Returns the requests that are waiting for an attempt, in the order that they arrived.
 pub fn Roster.tickets_of(self, attempt: Attempt) -> List<Ticket> {
   flight = @flights.get(attempt) else return []

@@ -16,7 +16,7 @@ pub type Work<K: Owned> = roster.Work<K>
 pub type Completion<R: Owned, F: Owned> = ok(R) | failed(F)
 
 // How a wait ended. A result or a failure is shared by its waiters, and isn't copied for each.
-pub type Outcome<R: Owned, F: Owned> = ok(Frozen<R>) | failed(Frozen<F>)
+pub type Outcome<R: Owned, F: Owned> = ok(Frozen<R>) | failed(Frozen<F>) | canceled
 
 pub data Delivery<W: Owned, R: Owned, F: Owned> {
   ticket: Ticket,
@@ -27,6 +27,7 @@ pub data Delivery<W: Owned, R: Owned, F: Owned> {
 // What you should do after a call. Each item is only ever returned once.
 pub data Actions<K: Owned, W: Owned, R: Owned, F: Owned> {
   start: List<Work<K>> = [],
+  abandon: List<Work<K>> = [],
   deliver: List<Delivery<W, R, F>> = [],
 }
 
@@ -60,11 +61,32 @@ pub fn Coordinator.complete(
   actions
 }
 
+// Ends one wait with `:canceled`. A ticket that already has its outcome is ignored.
+pub fn Coordinator.cancel(edit self, ticket: Ticket) -> Actions<K, W, R, F> {
+  var actions = Actions<K, W, R, F> {}
+  if @roster.is_waiting(ticket) { @give_up(ticket, :canceled, edit actions) }
+  actions
+}
+
+pub fn Coordinator.is_waiting(self, ticket: Ticket) -> Bool { @roster.is_waiting(ticket) }
+
 // The number of requests that have no outcome yet.
 pub fn Coordinator.waiter_count(self) -> Size { @roster.waiter_count() }
 
 // The number of attempts that are under way.
 pub fn Coordinator.work_count(self) -> Size { @roster.work_count() }
+
+// Ends a wait before its work has finished, and abandons the work if nobody else wants it.
+fn Coordinator.give_up(
+  edit self,
+  ticket: Ticket,
+  take outcome: Outcome<R, F>,
+  edit actions: Actions<K, W, R, F>,
+) {
+  (waiter, unwanted) = @roster.leave(ticket)
+  actions.deliver.push(Delivery { ticket, waiter, outcome })
+  if unwanted is some(work) { actions.abandon.push(work) }
+}
 
 fn shared_outcome<R: Owned, F: Owned>(take completion: Completion<R, F>) -> Outcome<R, F> {
   match take completion {

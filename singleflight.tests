@@ -2,10 +2,12 @@ type Flights = Coordinator<Text, Text, Int, Text>
 
 // Puts a call's actions into words, so that a test can check all of them at once.
 fn described(actions: Actions<Text, Text, Int, Text>) -> List<Text> {
-  actions.start.map(work => "start {work.key} #{Int(work.attempt)}")
+  actions.abandon.map(work => "abandon {work.key} #{Int(work.attempt)}")
+    + actions.start.map(work => "start {work.key} #{Int(work.attempt)}")
     + actions.deliver.map(delivery => match delivery.outcome {
       :ok(value) => "{delivery.waiter} gets {value.value}"
       :failed(failure) => "{delivery.waiter} fails: {failure.value}"
+      :canceled => "{delivery.waiter} is canceled"
     })
 }
 
@@ -45,6 +47,43 @@ test "a waiter that asks twice gets an outcome for each ticket" {
   (second, _) = flights.request("a", "ann")
   expect first != second
   expect flights.complete(Attempt(0), :ok(7)).deliver.map(each => each.ticket) == [first, second]
+}
+
+test "work is abandoned only when its last waiter leaves, even if another one started it" {
+  var flights = Flights.new()
+  (ann, _) = flights.request("a", "ann")
+  (bo, _) = flights.request("a", "bo")
+  expect described(flights.cancel(ann)) == ["ann is canceled"]
+  expect flights.is_waiting(bo) and not flights.is_waiting(ann)
+  expect described(flights.cancel(bo)) == ["abandon a #0", "bo is canceled"]
+}
+
+test "those who stay get the result, in the order that they asked" {
+  var flights = Flights.new()
+  (ann, _) = flights.request("a", "ann")
+  for name in ["bo", "cy", "di"] { _ = flights.request("a", name) }
+  _ = flights.cancel(ann)
+  expect described(flights.complete(Attempt(0), :ok(7))) == ["bo gets 7", "cy gets 7", "di gets 7"]
+}
+
+test "a late cancellation doesn't touch the same waiter's next request" {
+  var flights = Flights.new()
+  (first, _) = flights.request("a", "ann")
+  _ = flights.complete(Attempt(0), :ok(7))
+  (second, _) = flights.request("a", "ann")
+  expect described(flights.cancel(first)) == []
+  expect described(flights.cancel(second)) == ["abandon a #1", "ann is canceled"]
+  expect described(flights.cancel(second)) == []
+}
+
+test "abandoned work doesn't answer for newer work with the same key" {
+  var flights = Flights.new()
+  (ann, _) = flights.request("a", "ann")
+  _ = flights.cancel(ann)
+  expect described(flights.request("a", "bo").1) == ["start a #1"]
+  expect described(flights.complete(Attempt(0), :failed("aborted"))) == []
+  expect described(flights.request("a", "cy").1) == []
+  expect described(flights.complete(Attempt(1), :ok(8))) == ["bo gets 8", "cy gets 8"]
 }
 
 unique type Connection { port_number: Int }
