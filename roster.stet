@@ -18,7 +18,7 @@ type Flight<K: Owned> { key: K, tickets: Set<Ticket> }
 pub type Roster<K: Key + Copy + Owned, W: Owned> {
   waits: Map<Ticket, Wait<W>>,
   flights: Map<Attempt, Flight<K>>,
-  // The work that a new request for each key would join.
+  // The work that a new request for each key would join. Invalidated work isn't here.
   current: Map<K, Attempt>,
   next_ticket: Ticket,
   next_attempt: Attempt,
@@ -39,6 +39,8 @@ pub fn Roster.waiter_count(self) -> Size { @waits.size }
 pub fn Roster.work_count(self) -> Size { @flights.size }
 
 pub fn Roster.is_waiting(self, ticket: Ticket) -> Bool { @waits.has(ticket) }
+
+pub fn Roster.current_attempt(self, key: K) -> Attempt? { @current.get(key) }
 
 // Returns the requests that are waiting for an attempt, in the order that they arrived.
 pub fn Roster.tickets_of(self, attempt: Attempt) -> List<Ticket> {
@@ -72,6 +74,11 @@ pub fn Roster.leave(edit self, ticket: Ticket) -> (W, Work<K>?) {
   if not tickets.is_empty() { return (waiter, none) }
 
   flight = @flights.swap_remove(attempt) else panic("a waiter's work is under way")
-  @current.swap_remove(flight.key)
+
+  // If this work was invalidated, its key may have newer work by now.
+  if @current.get(flight.key) == attempt { @current.swap_remove(flight.key) }
   (waiter, Work { attempt, key: flight.key })
 }
+
+// Closes the key's current work to new requests.
+pub fn Roster.invalidate(edit self, key: K) { @current.swap_remove(key) }

@@ -68,6 +68,14 @@ pub fn Coordinator.cancel(edit self, ticket: Ticket) -> Actions<K, W, R, F> {
   actions
 }
 
+// Makes the next request for this key start afresh. Those who are already waiting stay with their
+// work, and get its result.
+pub fn Coordinator.invalidate(edit self, key: K) { @roster.invalidate(key) }
+
+// Returns the attempt that a request for this key would join. If you keep a cache, ask this before
+// you call `complete`, and only store the result of the current attempt. Any other may be stale.
+pub fn Coordinator.current_attempt(self, key: K) -> Attempt? { @roster.current_attempt(key) }
+
 pub fn Coordinator.is_waiting(self, ticket: Ticket) -> Bool { @roster.is_waiting(ticket) }
 
 // The number of requests that have no outcome yet.

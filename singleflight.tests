@@ -86,6 +86,41 @@ test "abandoned work doesn't answer for newer work with the same key" {
   expect described(flights.complete(Attempt(1), :ok(8))) == ["bo gets 8", "cy gets 8"]
 }
 
+test "after an invalidation, new requests start afresh and earlier ones keep their work" {
+  var flights = Flights.new()
+  _ = flights.request("a", "ann")
+  expect flights.current_attempt("a") == Attempt(0)
+  flights.invalidate("a")
+  expect flights.current_attempt("a") is none
+  expect described(flights.request("a", "bo").1) == ["start a #1"]
+  expect described(flights.complete(Attempt(1), :ok(8))) == ["bo gets 8"]
+  expect described(flights.complete(Attempt(0), :ok(7))) == ["ann gets 7"]
+}
+
+test "newer work stays open to requests when invalidated work ends" {
+  var flights = Flights.new()
+  (ann, _) = flights.request("a", "ann")
+  flights.invalidate("a")
+  _ = flights.request("a", "bo")
+  if each(true, false) {
+    expect described(flights.complete(Attempt(0), :ok(7))) == ["ann gets 7"]
+  } else {
+    expect described(flights.cancel(ann)) == ["abandon a #0", "ann is canceled"]
+  }
+
+  expect described(flights.request("a", "cy").1) == []
+  expect described(flights.complete(Attempt(1), :ok(8))) == ["bo gets 8", "cy gets 8"]
+}
+
+test "invalidating an idle key affects neither other keys nor its own later work" {
+  var flights = Flights.new()
+  _ = flights.request("a", "ann")
+  flights.invalidate("b")
+  expect described(flights.request("a", "bo").1) == []
+  expect described(flights.request("b", "cy").1) == ["start b #1"]
+  expect described(flights.request("b", "di").1) == []
+}
+
 unique type Connection { port_number: Int }
 
 test "waiters and results needn't be copyable" {
