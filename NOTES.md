@@ -20,3 +20,11 @@
    were already waiting stay with it.
 6. A repeated completion, or one from abandoned work, changes nothing, even if newer work has the
    same key.
+
+## Other rules
+- Each call is judged by the time that it's given. A time that's earlier than the last one is
+  accepted, and undoes nothing.
+- If a completion is reported at or after the deadline of its last waiter, that call lists the work
+  as abandoned, though it has finished.
+- A request whose deadline has already been reached gets a ticket, and times out in the same call.
+  It neither starts nor joins any work.

@@ -1,5 +1,7 @@
-// Keeps track of who is waiting for which work. singleflight.stet decides when a wait ends, and
-// how.
+// Keeps track of who is waiting for which work, and until when. singleflight.stet decides when a
+// wait ends, and how.
+
+import sorted { SortedMap }
 
 // Identifies one request. A coordinator numbers them from 0 as they arrive.
 pub type Ticket = distinct Int
@@ -10,7 +12,7 @@ pub type Attempt = distinct Int
 
 pub data Work<K: Owned> { attempt: Attempt, key: K }
 
-pub data Wait<W: Owned> { waiter: W, attempt: Attempt }
+pub data Wait<W: Owned> { waiter: W, attempt: Attempt, deadline: MonotonicTime? }
 
 // Work that's under way, and the requests that are waiting for it.
 type Flight<K: Owned> { key: K, tickets: Set<Ticket> }
@@ -20,6 +22,8 @@ pub type Roster<K: Key + Copy + Owned, W: Owned> {
   flights: Map<Attempt, Flight<K>>,
   // The work that a new request for each key would join. Invalidated work isn't here.
   current: Map<K, Attempt>,
+  // The waits that have deadlines, earliest first. Those that tie are in order of arrival.
+  timers: SortedMap<(MonotonicTime, Ticket), ()>,
   next_ticket: Ticket,
   next_attempt: Attempt,
 }
@@ -29,6 +33,7 @@ pub fn Roster.new() -> Roster<K, W> {
     waits: Map(),
     flights: Map(),
     current: Map(),
+    timers: SortedMap.new(),
     next_ticket: Ticket(0),
     next_attempt: Attempt(0),
   }
@@ -48,11 +53,23 @@ pub fn Roster.tickets_of(self, attempt: Attempt) -> List<Ticket> {
   flight.tickets.keys().sorted()
 }
 
-// Adds a waiter to the key's current work. If there was none, it returns the new work too.
-pub fn Roster.join(edit self, key: K, take waiter: W) -> (Ticket, Work<K>?) {
+// Returns the earliest deadline, and whose it is.
+pub fn Roster.first_timer(self) -> (MonotonicTime, Ticket)? { @timers.first()?.key }
+
+pub fn Roster.issue_ticket(edit self) -> Ticket {
   ticket = @next_ticket
   @next_ticket = Ticket(Int(ticket) + 1)
+  ticket
+}
 
+// Adds a waiter to the key's current work. If there was none, it returns the new work too.
+pub fn Roster.join(
+  edit self,
+  key: K,
+  take waiter: W,
+  deadline: MonotonicTime?,
+) -> (Ticket, Work<K>?) {
+  ticket = @issue_ticket()
   joined = @current.get(key)
   attempt = joined else @next_attempt
   if joined is none {
@@ -62,13 +79,16 @@ pub fn Roster.join(edit self, key: K, take waiter: W) -> (Ticket, Work<K>?) {
   }
 
   @flights[attempt].tickets.add(ticket)
-  @waits[ticket] = Wait { waiter, attempt }
+  @waits[ticket] = Wait { waiter, attempt, deadline }
+  if deadline is some(time) { _ = @timers.put((time, ticket), ()) }
   (ticket, if joined is none { Work { attempt, key } } else { none })
 }
 
 // Removes a waiter and returns it. If it was the last, its work is removed and returned too.
 pub fn Roster.leave(edit self, ticket: Ticket) -> (W, Work<K>?) {
-  Wait { waiter, attempt } = @waits.swap_remove(ticket) else panic("only a waiter can leave")
+  Wait { waiter, attempt, deadline } =
+    @waits.swap_remove(ticket) else panic("only a waiter can leave")
+  if deadline is some(time) { _ = @timers.remove((time, ticket)) }
   edit tickets = @flights[attempt].tickets
   tickets.swap_remove(ticket)
   if not tickets.is_empty() { return (waiter, none) }

@@ -3,6 +3,10 @@
 //
 // A Coordinator runs nothing itself. You tell it what happened, and it returns the Actions that you
 // should carry out.
+//
+// Each call that reports an event is also given the time, and begins by timing out the waiters
+// whose deadlines have been reached. So a late timer changes nobody's outcome, and a deadline wins
+// a tie with any other event. Otherwise events count in the order that they're reported.
 
 pub module
 
@@ -16,7 +20,7 @@ pub type Work<K: Owned> = roster.Work<K>
 pub type Completion<R: Owned, F: Owned> = ok(R) | failed(F)
 
 // How a wait ended. A result or a failure is shared by its waiters, and isn't copied for each.
-pub type Outcome<R: Owned, F: Owned> = ok(Frozen<R>) | failed(Frozen<F>) | canceled
+pub type Outcome<R: Owned, F: Owned> = ok(Frozen<R>) | failed(Frozen<F>) | timed_out | canceled
 
 pub data Delivery<W: Owned, R: Owned, F: Owned> {
   ticket: Ticket,
@@ -24,10 +28,11 @@ pub data Delivery<W: Owned, R: Owned, F: Owned> {
   outcome: Outcome<R, F>,
 }
 
-// What you should do after a call. Each item is only ever returned once.
+// What you should do after a call. Each item is only ever returned once. Abandon before you start,
+// since one call may abandon a key's work and start that key again.
 pub data Actions<K: Owned, W: Owned, R: Owned, F: Owned> {
-  start: List<Work<K>> = [],
   abandon: List<Work<K>> = [],
+  start: List<Work<K>> = [],
   deliver: List<Delivery<W, R, F>> = [],
 }
 
@@ -36,10 +41,23 @@ pub type Coordinator<K: Key + Copy + Owned, W: Owned, R: Owned, F: Owned> { rost
 
 pub fn Coordinator.new() -> Coordinator<K, W, R, F> { Coordinator { roster: Roster.new() } }
 
-// Adds a waiter to the key's work, which is started if need be.
-pub fn Coordinator.request(edit self, key: K, take waiter: W) -> (Ticket, Actions<K, W, R, F>) {
-  var actions = Actions<K, W, R, F> {}
-  (ticket, new_work) = @roster.join(key, waiter)
+// Adds a waiter to the key's work, which is started if need be. With no deadline, it waits as long
+// as the work takes. If its deadline has been reached already, it times out and starts nothing.
+pub fn Coordinator.request(
+  edit self,
+  key: K,
+  take waiter: W,
+  deadline: MonotonicTime?,
+  now: MonotonicTime,
+) -> (Ticket, Actions<K, W, R, F>) {
+  var actions = @tick(now)
+  if deadline is some(time) and time <= now {
+    ticket = @roster.issue_ticket()
+    actions.deliver.push(Delivery { ticket, waiter, outcome: :timed_out })
+    return (ticket, actions)
+  }
+
+  (ticket, new_work) = @roster.join(key, waiter, deadline)
   if new_work is some(work) { actions.start.push(work) }
   (ticket, actions)
 }
@@ -50,8 +68,9 @@ pub fn Coordinator.complete(
   edit self,
   attempt: Attempt,
   take completion: Completion<R, F>,
+  now: MonotonicTime,
 ) -> Actions<K, W, R, F> {
-  var actions = Actions<K, W, R, F> {}
+  var actions = @tick(now)
   outcome = shared_outcome(completion)
   for ticket in @roster.tickets_of(attempt) {
     (waiter, _) = @roster.leave(ticket)
@@ -62,15 +81,33 @@ pub fn Coordinator.complete(
 }
 
 // Ends one wait with `:canceled`. A ticket that already has its outcome is ignored.
-pub fn Coordinator.cancel(edit self, ticket: Ticket) -> Actions<K, W, R, F> {
-  var actions = Actions<K, W, R, F> {}
+pub fn Coordinator.cancel(edit self, ticket: Ticket, now: MonotonicTime) -> Actions<K, W, R, F> {
+  var actions = @tick(now)
   if @roster.is_waiting(ticket) { @give_up(ticket, :canceled, edit actions) }
   actions
 }
 
 // Makes the next request for this key start afresh. Those who are already waiting stay with their
 // work, and get its result.
-pub fn Coordinator.invalidate(edit self, key: K) { @roster.invalidate(key) }
+pub fn Coordinator.invalidate(edit self, key: K, now: MonotonicTime) -> Actions<K, W, R, F> {
+  actions = @tick(now)
+  @roster.invalidate(key)
+  actions
+}
+
+// Reports the time, and nothing else. The waiters whose deadlines have been reached time out,
+// earliest first.
+pub fn Coordinator.tick(edit self, now: MonotonicTime) -> Actions<K, W, R, F> {
+  var actions = Actions<K, W, R, F> {}
+  while @roster.first_timer() is some((deadline, ticket)) and deadline <= now {
+    @give_up(ticket, :timed_out, edit actions)
+  }
+
+  actions
+}
+
+// Says when to call `tick`, if nothing else happens first. Any call may change it.
+pub fn Coordinator.next_deadline(self) -> MonotonicTime? { @roster.first_timer()?.0 }
 
 // Returns the attempt that a request for this key would join. If you keep a cache, ask this before
 // you call `complete`, and only store the result of the current attempt. Any other may be stale.

@@ -1,5 +1,7 @@
 type Flights = Coordinator<Text, Text, Int, Text>
 
+fn at(seconds: Int) -> MonotonicTime { MonotonicTime.distant_past() + seconds * 1s }
+
 // Puts a call's actions into words, so that a test can check all of them at once.
 fn described(actions: Actions<Text, Text, Int, Text>) -> List<Text> {
   actions.abandon.map(work => "abandon {work.key} #{Int(work.attempt)}")
@@ -7,125 +9,196 @@ fn described(actions: Actions<Text, Text, Int, Text>) -> List<Text> {
     + actions.deliver.map(delivery => match delivery.outcome {
       :ok(value) => "{delivery.waiter} gets {value.value}"
       :failed(failure) => "{delivery.waiter} fails: {failure.value}"
+      :timed_out => "{delivery.waiter} times out"
       :canceled => "{delivery.waiter} is canceled"
     })
 }
 
 test "requests for one key share its work, and other keys get their own" {
   var flights = Flights.new()
-  expect described(flights.request("a", "ann").1) == ["start a #0"]
-  expect described(flights.request("b", "bo").1) == ["start b #1"]
-  expect described(flights.request("a", "cy").1) == []
+  expect described(flights.request("a", "ann", none, at(0)).1) == ["start a #0"]
+  expect described(flights.request("b", "bo", none, at(0)).1) == ["start b #1"]
+  expect described(flights.request("a", "cy", none, at(0)).1) == []
   expect flights.waiter_count() == 3 and flights.work_count() == 2
-  expect described(flights.complete(Attempt(0), :ok(7))) == ["ann gets 7", "cy gets 7"]
-  expect described(flights.complete(Attempt(1), :ok(8))) == ["bo gets 8"]
+  expect described(flights.complete(Attempt(0), :ok(7), at(0))) == ["ann gets 7", "cy gets 7"]
+  expect described(flights.complete(Attempt(1), :ok(8), at(0))) == ["bo gets 8"]
   expect flights.waiter_count() == 0 and flights.work_count() == 0
 }
 
 test "a failure reaches every waiter, and the next request tries again" {
   var flights = Flights.new()
-  _ = flights.request("a", "ann")
-  _ = flights.request("a", "bo")
-  expect described(flights.complete(Attempt(0), :failed("down")))
+  _ = flights.request("a", "ann", none, at(0))
+  _ = flights.request("a", "bo", none, at(0))
+  expect described(flights.complete(Attempt(0), :failed("down"), at(0)))
     == ["ann fails: down", "bo fails: down"]
 
-  expect described(flights.request("a", "cy").1) == ["start a #1"]
+  expect described(flights.request("a", "cy", none, at(0)).1) == ["start a #1"]
 }
 
 test "a repeated completion doesn't answer for newer work with the same key" {
   var flights = Flights.new()
-  _ = flights.request("a", "ann")
-  _ = flights.complete(Attempt(0), :ok(7))
-  _ = flights.request("a", "bo")
-  expect described(flights.complete(Attempt(0), :ok(7))) == []
-  expect described(flights.complete(Attempt(1), :ok(8))) == ["bo gets 8"]
+  _ = flights.request("a", "ann", none, at(0))
+  _ = flights.complete(Attempt(0), :ok(7), at(0))
+  _ = flights.request("a", "bo", none, at(0))
+  expect described(flights.complete(Attempt(0), :ok(7), at(0))) == []
+  expect described(flights.complete(Attempt(1), :ok(8), at(0))) == ["bo gets 8"]
 }
 
 test "a waiter that asks twice gets an outcome for each ticket" {
   var flights = Flights.new()
-  (first, _) = flights.request("a", "ann")
-  (second, _) = flights.request("a", "ann")
+  (first, _) = flights.request("a", "ann", none, at(0))
+  (second, _) = flights.request("a", "ann", none, at(0))
   expect first != second
-  expect flights.complete(Attempt(0), :ok(7)).deliver.map(each => each.ticket) == [first, second]
+  expect flights.complete(Attempt(0), :ok(7), at(0)).deliver.map(each => each.ticket)
+    == [first, second]
 }
 
 test "work is abandoned only when its last waiter leaves, even if another one started it" {
   var flights = Flights.new()
-  (ann, _) = flights.request("a", "ann")
-  (bo, _) = flights.request("a", "bo")
-  expect described(flights.cancel(ann)) == ["ann is canceled"]
+  (ann, _) = flights.request("a", "ann", none, at(0))
+  (bo, _) = flights.request("a", "bo", none, at(0))
+  expect described(flights.cancel(ann, at(0))) == ["ann is canceled"]
   expect flights.is_waiting(bo) and not flights.is_waiting(ann)
-  expect described(flights.cancel(bo)) == ["abandon a #0", "bo is canceled"]
+  expect described(flights.cancel(bo, at(0))) == ["abandon a #0", "bo is canceled"]
 }
 
 test "those who stay get the result, in the order that they asked" {
   var flights = Flights.new()
-  (ann, _) = flights.request("a", "ann")
-  for name in ["bo", "cy", "di"] { _ = flights.request("a", name) }
-  _ = flights.cancel(ann)
-  expect described(flights.complete(Attempt(0), :ok(7))) == ["bo gets 7", "cy gets 7", "di gets 7"]
+  (ann, _) = flights.request("a", "ann", none, at(0))
+  for name in ["bo", "cy", "di"] { _ = flights.request("a", name, none, at(0)) }
+  _ = flights.cancel(ann, at(0))
+  expect described(flights.complete(Attempt(0), :ok(7), at(0)))
+    == ["bo gets 7", "cy gets 7", "di gets 7"]
 }
 
 test "a late cancellation doesn't touch the same waiter's next request" {
   var flights = Flights.new()
-  (first, _) = flights.request("a", "ann")
-  _ = flights.complete(Attempt(0), :ok(7))
-  (second, _) = flights.request("a", "ann")
-  expect described(flights.cancel(first)) == []
-  expect described(flights.cancel(second)) == ["abandon a #1", "ann is canceled"]
-  expect described(flights.cancel(second)) == []
+  (first, _) = flights.request("a", "ann", none, at(0))
+  _ = flights.complete(Attempt(0), :ok(7), at(0))
+  (second, _) = flights.request("a", "ann", none, at(0))
+  expect described(flights.cancel(first, at(0))) == []
+  expect described(flights.cancel(second, at(0))) == ["abandon a #1", "ann is canceled"]
+  expect described(flights.cancel(second, at(0))) == []
 }
 
 test "abandoned work doesn't answer for newer work with the same key" {
   var flights = Flights.new()
-  (ann, _) = flights.request("a", "ann")
-  _ = flights.cancel(ann)
-  expect described(flights.request("a", "bo").1) == ["start a #1"]
-  expect described(flights.complete(Attempt(0), :failed("aborted"))) == []
-  expect described(flights.request("a", "cy").1) == []
-  expect described(flights.complete(Attempt(1), :ok(8))) == ["bo gets 8", "cy gets 8"]
+  (ann, _) = flights.request("a", "ann", none, at(0))
+  _ = flights.cancel(ann, at(0))
+  expect described(flights.request("a", "bo", none, at(0)).1) == ["start a #1"]
+  expect described(flights.complete(Attempt(0), :failed("aborted"), at(0))) == []
+  expect described(flights.request("a", "cy", none, at(0)).1) == []
+  expect described(flights.complete(Attempt(1), :ok(8), at(0))) == ["bo gets 8", "cy gets 8"]
 }
 
 test "after an invalidation, new requests start afresh and earlier ones keep their work" {
   var flights = Flights.new()
-  _ = flights.request("a", "ann")
+  _ = flights.request("a", "ann", none, at(0))
   expect flights.current_attempt("a") == Attempt(0)
-  flights.invalidate("a")
+  expect described(flights.invalidate("a", at(0))) == []
   expect flights.current_attempt("a") is none
-  expect described(flights.request("a", "bo").1) == ["start a #1"]
-  expect described(flights.complete(Attempt(1), :ok(8))) == ["bo gets 8"]
-  expect described(flights.complete(Attempt(0), :ok(7))) == ["ann gets 7"]
+  expect described(flights.request("a", "bo", none, at(0)).1) == ["start a #1"]
+  expect described(flights.complete(Attempt(1), :ok(8), at(0))) == ["bo gets 8"]
+  expect described(flights.complete(Attempt(0), :ok(7), at(0))) == ["ann gets 7"]
 }
 
 test "newer work stays open to requests when invalidated work ends" {
   var flights = Flights.new()
-  (ann, _) = flights.request("a", "ann")
-  flights.invalidate("a")
-  _ = flights.request("a", "bo")
+  (ann, _) = flights.request("a", "ann", none, at(0))
+  expect described(flights.invalidate("a", at(0))) == []
+  _ = flights.request("a", "bo", none, at(0))
   if each(true, false) {
-    expect described(flights.complete(Attempt(0), :ok(7))) == ["ann gets 7"]
+    expect described(flights.complete(Attempt(0), :ok(7), at(0))) == ["ann gets 7"]
   } else {
-    expect described(flights.cancel(ann)) == ["abandon a #0", "ann is canceled"]
+    expect described(flights.cancel(ann, at(0))) == ["abandon a #0", "ann is canceled"]
   }
 
-  expect described(flights.request("a", "cy").1) == []
-  expect described(flights.complete(Attempt(1), :ok(8))) == ["bo gets 8", "cy gets 8"]
+  expect described(flights.request("a", "cy", none, at(0)).1) == []
+  expect described(flights.complete(Attempt(1), :ok(8), at(0))) == ["bo gets 8", "cy gets 8"]
 }
 
 test "invalidating an idle key affects neither other keys nor its own later work" {
   var flights = Flights.new()
-  _ = flights.request("a", "ann")
-  flights.invalidate("b")
-  expect described(flights.request("a", "bo").1) == []
-  expect described(flights.request("b", "cy").1) == ["start b #1"]
-  expect described(flights.request("b", "di").1) == []
+  _ = flights.request("a", "ann", none, at(0))
+  expect described(flights.invalidate("b", at(0))) == []
+  expect described(flights.request("a", "bo", none, at(0)).1) == []
+  expect described(flights.request("b", "cy", none, at(0)).1) == ["start b #1"]
+  expect described(flights.request("b", "di", none, at(0)).1) == []
+}
+
+test "each waiter times out at its own deadline, and the last one takes the work with it" {
+  var flights = Flights.new()
+  _ = flights.request("a", "ann", at(9), at(0))
+  _ = flights.request("a", "bo", at(5), at(1))
+  expect flights.next_deadline() == at(5)
+  expect described(flights.tick(at(5) - 1us)) == []
+  expect described(flights.tick(at(5))) == ["bo times out"]
+  expect flights.next_deadline() == at(9)
+  expect described(flights.tick(at(9))) == ["abandon a #0", "ann times out"]
+  expect flights.next_deadline() is none
+}
+
+test "timeouts come in order of deadline, and then of arrival" {
+  var flights = Flights.new()
+  _ = flights.request("a", "ann", at(7), at(0))
+  _ = flights.request("b", "bo", at(5), at(0))
+  _ = flights.request("a", "cy", at(5), at(0))
+  _ = flights.request("a", "di", none, at(0))
+  expect described(flights.tick(MonotonicTime.distant_future()))
+    == ["abandon b #1", "bo times out", "cy times out", "ann times out"]
+}
+
+test "a deadline beats a result or a cancellation that ties with it or is later, with no tick" {
+  var flights = Flights.new()
+  (ann, _) = flights.request("a", "ann", at(5), at(0))
+  _ = flights.request("a", "bo", at(9), at(0))
+  now = at(each(5, 6))
+  if each(true, false) {
+    expect described(flights.complete(Attempt(0), :ok(7), now)) == ["ann times out", "bo gets 7"]
+  } else {
+    expect described(flights.cancel(ann, now)) == ["ann times out"]
+  }
+}
+
+test "a waiter that has its outcome leaves no deadline behind" {
+  var flights = Flights.new()
+  (ann, _) = flights.request("a", "ann", at(5), at(0))
+  _ = flights.request("a", "bo", at(6), at(0))
+  _ = flights.cancel(ann, at(1))
+  _ = flights.complete(Attempt(0), :ok(7), at(2))
+  expect flights.next_deadline() is none
+  expect described(flights.tick(at(9))) == []
+}
+
+test "a request that's already out of time starts nothing, and harms nobody" {
+  var flights = Flights.new()
+  deadline = at(each(2, 3))
+  expect described(flights.request("a", "ann", deadline, at(3)).1) == ["ann times out"]
+  expect described(flights.request("a", "bo", none, at(3)).1) == ["start a #0"]
+  expect described(flights.request("a", "cy", deadline, at(3)).1) == ["cy times out"]
+  expect flights.waiter_count() == 1
+}
+
+test "a request doesn't revive work whose last waiter is out of time" {
+  var flights = Flights.new()
+  _ = flights.request("a", "ann", at(5), at(0))
+  expect described(flights.request("a", "bo", none, at(5)).1)
+    == ["abandon a #0", "start a #1", "ann times out"]
+}
+
+test "a time that goes backward undoes nothing, and times nobody out" {
+  var flights = Flights.new()
+  _ = flights.request("a", "ann", at(5), at(0))
+  _ = flights.request("a", "bo", at(9), at(0))
+  expect described(flights.tick(at(6))) == ["ann times out"]
+  expect described(flights.complete(Attempt(0), :ok(7), at(4))) == ["bo gets 7"]
 }
 
 unique type Connection { port_number: Int }
 
 test "waiters and results needn't be copyable" {
   var flights = Coordinator<Int, Connection, Connection, Text>.new()
-  _ = flights.request(1, Connection { port_number: 80 })
-  actions = flights.complete(Attempt(0), :ok(Connection { port_number: 443 }))
+  _ = flights.request(1, Connection { port_number: 80 }, none, at(0))
+  actions = flights.complete(Attempt(0), :ok(Connection { port_number: 443 }), at(0))
   expect actions.deliver.map(each => each.waiter.port_number) == [80]
 }
