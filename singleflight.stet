@@ -121,6 +121,43 @@ pub fn Coordinator.waiter_count(self) -> Size { @roster.waiter_count() }
 // The number of attempts that are under way.
 pub fn Coordinator.work_count(self) -> Size { @roster.work_count() }
 
+// One case for each of the methods above that reports something.
+pub type Event<K: Owned, W: Owned, R: Owned, F: Owned> =
+  | request(K, W, MonotonicTime?)
+  | complete(Attempt, Completion<R, F>)
+  | cancel(Ticket)
+  | invalidate(K)
+  | tick
+
+// Only a request has a ticket.
+pub data Step<K: Key + Copy + Owned, W: Owned, R: Owned, F: Owned> {
+  next: Coordinator<K, W, R, F>,
+  actions: Actions<K, W, R, F>,
+  ticket: Ticket?,
+}
+
+// Reports an event and returns the next state, which suits a reducer or a replay. If you use the
+// earlier state again, this has to copy it.
+pub fn Coordinator.step(
+  take self,
+  take event: Event<K, W, R, F>,
+  now: MonotonicTime,
+) -> Step<K, W, R, F> {
+  var next = take self
+  actions = match take event {
+    :request(key, waiter, deadline) => {
+      (ticket, requested) = next.request(key, waiter, deadline, now)
+      return Step { next, actions: requested, ticket }
+    }
+    :complete(attempt, completion) => next.complete(attempt, completion, now)
+    :cancel(ticket) => next.cancel(ticket, now)
+    :invalidate(key) => next.invalidate(key, now)
+    :tick => next.tick(now)
+  }
+
+  Step { next, actions, ticket: none }
+}
+
 // Ends a wait before its work has finished, and abandons the work if nobody else wants it.
 fn Coordinator.give_up(
   edit self,

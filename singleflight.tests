@@ -194,6 +194,16 @@ test "a time that goes backward undoes nothing, and times nobody out" {
   expect described(flights.complete(Attempt(0), :ok(7), at(4))) == ["bo gets 7"]
 }
 
+test "step returns the next state, and leaves the earlier one usable" {
+  asked = Flights.new().step(:request("a", "ann", at(5)), at(0))
+  expect described(asked.actions) == ["start a #0"] and asked.ticket == Ticket(0)
+
+  answered = asked.next.step(:complete(Attempt(0), :ok(7)), at(1))
+  expect described(answered.actions) == ["ann gets 7"] and answered.ticket is none
+  expect answered.next.waiter_count() == 0
+  expect described(asked.next.step(:tick, at(5)).actions) == ["abandon a #0", "ann times out"]
+}
+
 unique type Connection { port_number: Int }
 
 test "waiters and results needn't be copyable" {
