@@ -1,0 +1,162 @@
+// Compares the package with a slow model that's written from SPEC.md. The model keeps every request
+// and attempt for good, in plain lists, and searches them for each answer.
+import random
+import singleflight { Actions, Attempt, Coordinator, Delivery, Event, Outcome, Ticket, Work }
+
+// With only three keys, requests often meet.
+type Page = home | news | shop
+
+type Request { attempt: Int?, deadline: MonotonicTime?, waiter: Int, is_answered: Bool = false }
+type Job { page: Page, is_invalidated: Bool = false }
+
+// A ticket is a position in requests, and an attempt is one in jobs.
+type Model { requests: List<Request> = [], jobs: List<Job> = [] }
+
+type Report = Event<Page, Int, Int, Text>
+type Todo = Actions<Page, Int, Int, Text>
+
+fn Model.waiting(self) -> List<Int> {
+  List.filled_by(@requests.size, n => n).filter(n => not @requests[n].is_answered)
+}
+
+fn Model.running(self) -> List<Int> {
+  List
+    .filled_by(@jobs.size, n => n)
+    .filter(job => @requests.any(each => each.attempt == job and not each.is_answered))
+}
+
+fn Model.open_job(self, page: Page) -> Int? {
+  @running().first_where(job => @jobs[job].page == page and not @jobs[job].is_invalidated)
+}
+
+fn Model.answer(edit self, ticket: Int, outcome: Outcome<Int, Text>, edit todo: Todo) {
+  @requests[ticket].is_answered = true
+  todo.deliver.push(Delivery { ticket: Ticket(ticket), waiter: @requests[ticket].waiter, outcome })
+}
+
+fn Model.walk_away(edit self, ticket: Int, outcome: Outcome<Int, Text>, edit todo: Todo) {
+  @answer(ticket, outcome, edit todo)
+  if @requests[ticket].attempt is some(job) and not @running().has(job) {
+    todo.abandon.push(Work { attempt: Attempt(job), key: @jobs[job].page })
+  }
+}
+
+// Returns each deadline that's still to be met, with its ticket, earliest first.
+fn Model.deadlines(self) -> List<(MonotonicTime, Int)> {
+  @waiting().filter_map(ticket => @requests[ticket].deadline.map(time => (time, ticket))).sorted()
+}
+
+fn Model.time_out(edit self, now: MonotonicTime, edit todo: Todo) {
+  for (deadline, ticket) in @deadlines() {
+    if deadline <= now { @walk_away(ticket, :timed_out, edit todo) }
+  }
+}
+
+fn Model.report(edit self, event: Report, now: MonotonicTime) -> Todo {
+  var todo = Todo {}
+  @time_out(now, edit todo)
+  match event {
+    :request(page, waiter, deadline) => {
+      is_too_late = deadline is some(time) and time <= now
+      var attempt = if is_too_late { none } else { @open_job(page) }
+      if attempt is none and not is_too_late {
+        attempt = @jobs.size
+        todo.start.push(Work { attempt: Attempt(@jobs.size), key: page })
+        @jobs.push(Job { page })
+      }
+
+      @requests.push(Request { attempt, deadline, waiter })
+      @time_out(now, edit todo)
+    }
+    :complete(attempt, completion) => {
+      outcome: Outcome<Int, Text> = match completion {
+        :ok(value) => :ok(Frozen.of(value))
+        :failed(reason) => :failed(Frozen.of(reason))
+      }
+
+      for ticket in @waiting() {
+        if @requests[ticket].attempt == Int(attempt) { @answer(ticket, outcome, edit todo) }
+      }
+    }
+    :cancel(ticket) => if @waiting().has(Int(ticket)) {
+      @walk_away(Int(ticket), :canceled, edit todo)
+    }
+    :invalidate(page) => for edit job in @jobs {
+      if job.page == page { job.is_invalidated = true }
+    }
+    :tick => {}
+  }
+
+  todo
+}
+
+// A Recent counts back from the first ticket or attempt that hasn't been issued yet, so it may name
+// one that's unknown, live or over. The clock can stand still, or even go back.
+type Recent = Int where 0 <= it <= 6
+type Seconds = Int where -1 <= it <= 8
+type Pause = Int where -1 <= it <= 2
+
+type Move =
+  | ask(Page, Seconds?)
+  | finish(Recent)
+  | break_down(Recent)
+  | leave(Recent)
+  | purge(Page)
+  | idle
+
+fn Model.event_for(self, move: Move, serial: Int, now: MonotonicTime) -> Report {
+  match move {
+    :ask(page, patience) => :request(page, serial, patience.map(seconds => now + seconds * 1s))
+    :finish(back) => :complete(Attempt(@jobs.size - back), :ok(serial))
+    :break_down(back) => :complete(Attempt(@jobs.size - back), :failed("failure {serial}"))
+    :leave(back) => :cancel(Ticket(@requests.size - back))
+    :purge(page) => :invalidate(page)
+    :idle => :tick
+  }
+}
+
+fn expect_agreement(moves: [(Pause, Move)]) {
+  var flights = Coordinator<Page, Int, Int, Text>.new(), model = Model {}
+  var now = MonotonicTime.distant_past() + 1h
+  for serial, (pause, move) in moves {
+    now += pause * 1s
+    event = model.event_for(move, serial, now)
+    step = flights.step(event, now)
+    expect step.ticket == if move is :ask(_, _) { Ticket(model.requests.size) } else { none }
+    expect step.actions == model.report(event, now)
+
+    flights = step.next
+    expect flights.waiter_count() == model.waiting().size
+    expect flights.work_count() == model.running().size
+    expect flights.next_deadline() == model.deadlines().first()?.0
+    for page in Page.all {
+      expect flights.current_attempt(page) == model.open_job(page).map(job => Attempt(job))
+    }
+
+    for ticket, request in model.requests {
+      expect flights.is_waiting(Ticket(ticket)) == not request.is_answered
+    }
+  }
+}
+
+test "it agrees with the model" (moves: List<(Pause, Move)>) { expect_agreement(moves) }
+
+// Generated lists are short, and seldom gather a crowd on one piece of work.
+test "it agrees with the model over long, crowded runs" {
+  var rng = random.new(u64(each(0..10)))
+  moves = List<(Pause, Move)>.filled_by(400, _ => {
+    page = Page.all[rng.below(3)]
+    move: Move = match rng.below(20) {
+      0 => :finish(rng.below(7))
+      1 => :break_down(rng.below(7))
+      2 => :purge(page)
+      3..=6 => :leave(rng.below(7))
+      7..=8 => :ask(page, none)
+      else => :ask(page, rng.below(9))
+    }
+
+    (if rng.below(4) == 0 { 1 } else { 0 }, move)
+  })
+
+  expect_agreement(moves)
+}
