@@ -1,0 +1,18 @@
+import system { FakeLog, FakeStdout }
+
+test "the demo tells its story" {
+  var stdout = FakeStdout.new()
+  _ = with Console = edit stdout, Log = FakeLog.new() { main() }
+  expect stdout.out.utf8_lossy().lines() == [
+    "origin: fetching /news",
+    "Ann times out",
+    "/news is purged",
+    "origin: fetching /news",
+    "Bo gets /news, early edition",
+    "Cy gets /news, late edition",
+    "Di gets /news, late edition",
+    "origin: fetching /shop",
+    "Ed times out",
+    "origin: nobody wants /shop now",
+  ]
+}

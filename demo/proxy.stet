@@ -1,0 +1,118 @@
+// A caching proxy whose clients are tasks. However many of them miss the cache at once, the origin
+// server is asked once.
+import singleflight { Actions, Attempt, Completion, Coordinator, Outcome, Ticket, Work }
+import tasks { Notify }
+
+pub port Origin {
+  fetch(path: Str) within 30s -> page(Text) | down
+}
+
+pub type FetchError = down | no_answer
+pub type Reply = Outcome<Text, FetchError>
+
+// Runs `clients`, which may call `get` and `purge` from any number of tasks.
+pub fn serve<T: Owned>(clients: fn() -> T) -> T {
+  tasks.cancel_when(clients, () => tasks.workers(next_fetch, work => fetch(work)))
+}
+
+pub fn get(path: Str, patience: Duration) -> Reply {
+  wake = Notify.new()
+  ticket = match Proxy.look_up(path, wake, Clock.monotonic() + patience) {
+    :hit(page) => return :ok(page)
+    :miss(ticket) => ticket
+  }
+
+  // Each client keeps its own timer, so nothing here has to call `tick`.
+  _ = wake.wait_until(patience, () => Proxy.has_reply(ticket))
+  Proxy.collect(ticket)
+}
+
+pub fn purge(path: Str) { Proxy.purge(path) }
+
+const work_started = Notify.new()
+const work_abandoned = Notify.new()
+
+fn next_fetch() -> tasks.Next<Work<Text>> { work_started.wait_for_item(() => Proxy.take_work()) }
+
+fn fetch(work: Work<Text>) {
+  answer = tasks.cancel_when(
+    () => Origin.fetch(work.key),
+    () => {
+      _ = work_abandoned.wait_until(test: () => not Proxy.is_wanted(work.attempt))
+    },
+  )
+
+  // There's no need to check for abandoned work here, since the coordinator ignores it.
+  Proxy.complete(work, match answer {
+    :page(text) => :ok(text)
+    :down => :failed(:down)
+    :timed_out | :canceled | :malformed | :cut_short(_) => :failed(:no_answer)
+  })
+}
+
+pub shared port Proxy = State { look_up, has_reply, collect, purge, take_work, is_wanted, complete }
+
+pub type Lookup = hit(Frozen<Text>) | miss(Ticket)
+
+// A waiter is the Notify that wakes its client.
+pub type State {
+  flights: Coordinator<Text, Notify, Text, FetchError> = Coordinator.new(),
+  cache: Map<Text, Frozen<Text>> = Map(),
+  unstarted: Deque<Work<Text>> = Deque(),
+  wanted: Set<Attempt> = Set(),
+  replies: Map<Ticket, Reply> = Map(),
+}
+
+pub fn State.new() -> State { State {} }
+
+fn State.carry_out(edit self, take actions: Actions<Text, Notify, Text, FetchError>) {
+  for work in actions.abandon {
+    @wanted.swap_remove(work.attempt)
+    work_abandoned.wake_all()
+  }
+
+  for work in actions.start {
+    @wanted.add(work.attempt)
+    @unstarted.push_back(work)
+    work_started.wake_all()
+  }
+
+  for delivery in actions.deliver {
+    @replies[delivery.ticket] = delivery.outcome
+    delivery.waiter.wake_all()
+  }
+}
+
+fn State.look_up(edit self, path: Str, wake: Notify, deadline: MonotonicTime) -> Lookup {
+  if @cache.get(path) is some(page) { return :hit(page) }
+  (ticket, actions) = @flights.request(path, wake, deadline, Clock.monotonic())
+  @carry_out(actions)
+  :miss(ticket)
+}
+
+fn State.has_reply(self, ticket: Ticket) -> Bool { @replies.has(ticket) }
+
+// Canceling does no harm if the outcome is already in, and otherwise it brings one.
+fn State.collect(edit self, ticket: Ticket) -> Reply {
+  @carry_out(@flights.cancel(ticket, Clock.monotonic()))
+  @replies.swap_remove(ticket) else panic("every waiter gets an outcome")
+}
+
+fn State.purge(edit self, path: Str) {
+  @cache.swap_remove(path)
+  @carry_out(@flights.invalidate(path, Clock.monotonic()))
+}
+
+fn State.take_work(edit self) -> Work<Text>? { @unstarted.pop_front() }
+
+fn State.is_wanted(self, attempt: Attempt) -> Bool { @wanted.has(attempt) }
+
+fn State.complete(edit self, work: Work<Text>, take completion: Completion<Text, FetchError>) {
+  // A page that was purged while it was being fetched may be stale, so it isn't cached.
+  if completion is :ok(page) and @flights.current_attempt(work.key) == work.attempt {
+    @cache[work.key] = Frozen.of(page)
+  }
+
+  @wanted.swap_remove(work.attempt)
+  @carry_out(@flights.complete(work.attempt, completion, Clock.monotonic()))
+}
