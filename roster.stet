@@ -24,11 +24,37 @@ pub type Roster<K: Key + Copy + Owned, W: Owned> {
   current: Map<K, Attempt>,
   // The waits that have deadlines, earliest first. Those that tie are in order of arrival.
   timers: SortedMap<(MonotonicTime, Ticket), ()>,
-  next_ticket: Ticket,
-  next_attempt: Attempt,
+  pub readonly next_ticket: Ticket,
+  pub readonly next_attempt: Attempt,
 }
+  // The numbers that come next aren't in use.
+  claim every ticket, _ in @waits { ticket < @next_ticket }
+  claim every attempt, _ in @flights { attempt < @next_attempt }
+  // Each waiter's work is under way, and all work that's under way has a waiter.
+  claim every ticket, wait in @waits {
+    @flights.get(wait.attempt) is some(flight) and flight.tickets.has(ticket)
+  }
+  claim every _, flight in @flights { not flight.tickets.is_empty() }
+  claim every attempt, flight in @flights {
+    every ticket in flight.tickets { @waits.get(ticket) is some(wait) and wait.attempt == attempt }
+  }
+  // A key's current work is under way, and is for that key.
+  claim every key, attempt in @current {
+    @flights.get(attempt) is some(flight) and flight.key == key
+  }
+  // The timers are exactly the waiters' deadlines.
+  claim @timers.is_valid()
+  claim every ticket, wait in @waits {
+    if wait.deadline is some(time) { @timers.has((time, ticket)) }
+  }
+  claim every timer in @timers.entries() {
+    @waits.get(timer.key.1) is some(wait) and wait.deadline == timer.key.0
+  }
 
 pub fn Roster.new() -> Roster<K, W> {
+  claim every ticket: Ticket { result.wait_of(ticket) is none }
+  claim every attempt: Attempt { result.key_of(attempt) is none }
+
   Roster {
     waits: Map(),
     flights: Map(),
@@ -49,12 +75,29 @@ pub fn Roster.current_attempt(self, key: K) -> Attempt? { @current.get(key) }
 
 // Returns the requests that are waiting for an attempt, in the order that they arrived.
 pub fn Roster.tickets_of(self, attempt: Attempt) -> List<Ticket> {
+  claim every ticket: Ticket { result.has(ticket) == (@wait_of(ticket)?.attempt == attempt) }
+  claim every j in 0..result.size {
+    every i in 0..j { result[i] < result[j] }
+  }
+
   flight = @flights.get(attempt) else return []
   flight.tickets.keys().sorted()
 }
 
 // Returns the earliest deadline, and whose it is.
-pub fn Roster.first_timer(self) -> (MonotonicTime, Ticket)? { @timers.first()?.key }
+pub fn Roster.first_timer(self) -> (MonotonicTime, Ticket)? {
+  claim if result is some((time, ticket)) {
+    @wait_of(ticket) is some(wait) and wait.deadline == time
+  }
+
+  claim every ticket: Ticket {
+    if @wait_of(ticket) is some(wait) and wait.deadline is some(time) {
+      result is some((first, _)) and first <= time
+    }
+  }
+
+  @timers.first()?.key
+}
 
 pub fn Roster.issue_ticket(edit self) -> Ticket {
   ticket = @next_ticket
@@ -69,6 +112,26 @@ pub fn Roster.join(
   take waiter: W,
   deadline: MonotonicTime?,
 ) -> (Ticket, Work<K>?) {
+  spec joins = (old self).current_attempt(key) else old @next_attempt
+  spec is_new = (old self).current_attempt(key) is none
+
+  claim result.0 == old @next_ticket and Int(@next_ticket) == Int(old @next_ticket) + 1
+  claim result.1 == if is_new { some(Work { attempt: joins, key }) } else { none }
+  claim Int(@next_attempt) == Int(old @next_attempt) + if is_new { 1 } else { 0 }
+  claim identical(@wait_of(result.0), some(Wait { waiter: old waiter, attempt: joins, deadline }))
+  claim every other: Ticket {
+    other == result.0 or identical(@wait_of(other), (old self).wait_of(other))
+  }
+
+  claim every other: Attempt {
+    @key_of(other) == if other == joins { some(key) } else { (old self).key_of(other) }
+  }
+
+  claim every other: K {
+    @current_attempt(other)
+      == if other == key { some(joins) } else { (old self).current_attempt(other) }
+  }
+
   ticket = @issue_ticket()
   joined = @current.get(key)
   attempt = joined else @next_attempt
@@ -86,6 +149,24 @@ pub fn Roster.join(
 
 // Removes a waiter and returns it. If it was the last, its work is removed and returned too.
 pub fn Roster.leave(edit self, ticket: Ticket) -> (W, Work<K>?) {
+  claim (old self).wait_of(ticket) is some(wait) and identical(result.0, wait.waiter)
+  claim every other: Ticket {
+    @is_waiting(other) == (other != ticket and (old self).is_waiting(other))
+  }
+
+  claim @has_only_shrunk_since(old self)
+  claim if result.1 is some(work) {
+    (old self).key_of(work.attempt) == work.key
+      and (old self).wait_of(ticket)?.attempt == work.attempt
+  }
+
+  claim every other: Attempt {
+    (result.1?.attempt == other)
+      == ((old self).key_of(other) is not none and @key_of(other) is none)
+  }
+
+  claim @waiter_count() == (old self).waiter_count() - 1
+
   Wait { waiter, attempt, deadline } =
     @waits.swap_remove(ticket) else panic("only a waiter can leave")
   if deadline is some(time) { _ = @timers.remove((time, ticket)) }
@@ -102,3 +183,39 @@ pub fn Roster.leave(edit self, ticket: Ticket) -> (W, Work<K>?) {
 
 // Closes the key's current work to new requests.
 pub fn Roster.invalidate(edit self, key: K) { @current.swap_remove(key) }
+
+// The claims are written in terms of these definitions, which are never compiled.
+
+pub spec fn Roster.wait_of(self, ticket: Ticket) -> Wait<W>? { @waits.get(ticket) }
+
+// Returns an attempt's key, or none if it isn't under way.
+pub spec fn Roster.key_of(self, attempt: Attempt) -> K? { @flights.get(attempt)?.key }
+
+// Waiters and work may have gone, but what remains is as it was, and nothing has been added.
+pub spec fn Roster.has_only_shrunk_since(self, before: Roster<K, W>) -> Bool {
+  @next_ticket == before.next_ticket
+    and @next_attempt == before.next_attempt
+    and (every ticket: Ticket {
+      @wait_of(ticket) is none or identical(@wait_of(ticket), before.wait_of(ticket))
+    })
+    and (every attempt: Attempt {
+      @key_of(attempt) is none or @key_of(attempt) == before.key_of(attempt)
+    })
+    and every key: K {
+      @current_attempt(key)
+        == if before.current_attempt(key) is some(attempt) and @key_of(attempt) is not none {
+          some(attempt)
+        } else {
+          none
+        }
+    }
+}
+
+// Work is under way exactly when somebody is waiting for it.
+pub proof fn work_is_wanted<K: Key + Copy + Owned, W: Owned>(
+  roster: Roster<K, W>,
+  attempt: Attempt,
+) {
+  claim (roster.key_of(attempt) is not none)
+    == any ticket: Ticket { roster.wait_of(ticket)?.attempt == attempt }
+}
