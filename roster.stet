@@ -149,6 +149,7 @@ pub fn Roster.join(
 
 // Removes a waiter and returns it. If it was the last, its work is removed and returned too.
 pub fn Roster.leave(edit self, ticket: Ticket) -> (W, Work<K>?) {
+  proved require @is_waiting(ticket)
   claim (old self).wait_of(ticket) is some(wait) and identical(result.0, wait.waiter)
   claim every other: Ticket {
     @is_waiting(other) == (other != ticket and (old self).is_waiting(other))

@@ -10,6 +10,8 @@
 
 pub module
 
+part rules
+
 import ./roster { Roster }
 
 pub type Ticket = roster.Ticket
@@ -71,8 +73,30 @@ pub fn Coordinator.complete(
   now: MonotonicTime,
 ) -> Actions<K, W, R, F> {
   var actions = @tick(now)
+  spec on_time = @roster
+  spec timeouts = actions
   outcome = shared_outcome(completion)
-  for ticket in @roster.tickets_of(attempt) {
+  tickets = @roster.tickets_of(attempt)
+  for done, ticket in tickets {
+    invariant only_departures(old @roster, @roster, actions)
+    invariant @roster.has_only_shrunk_since(on_time)
+    invariant actions.abandon == timeouts.abandon
+    invariant every other: Ticket {
+      @is_waiting(other) == (on_time.is_waiting(other) and not tickets[..done].has(other))
+    }
+
+    invariant every other: Attempt {
+      other == attempt or @roster.key_of(other) == on_time.key_of(other)
+    }
+
+    invariant every delivery in actions.deliver {
+      if on_time.is_waiting(delivery.ticket) {
+        identical(delivery.outcome, outcome)
+      } else {
+        delivery.outcome is :timed_out
+      }
+    }
+
     (waiter, _) = @roster.leave(ticket)
     actions.deliver.push(Delivery { ticket, waiter, outcome })
   }
@@ -98,8 +122,26 @@ pub fn Coordinator.invalidate(edit self, key: K, now: MonotonicTime) -> Actions<
 // Reports the time, and nothing else. The waiters whose deadlines have been reached time out,
 // earliest first.
 pub fn Coordinator.tick(edit self, now: MonotonicTime) -> Actions<K, W, R, F> {
+  claim only_departures(old @roster, @roster, result)
+  claim abandons_what_ended(old @roster, @roster, result.abandon)
+  claim every delivery in result.deliver { delivery.outcome is :timed_out }
+  claim every ticket: Ticket {
+    @is_waiting(ticket)
+      == ((old self).is_waiting(ticket) and not (old self).is_overdue(ticket, now))
+  }
+
   var actions = Actions<K, W, R, F> {}
   while @roster.first_timer() is some((deadline, ticket)) and deadline <= now {
+    decreases @waiter_count()
+    invariant only_departures(old @roster, @roster, actions)
+    invariant abandons_what_ended(old @roster, @roster, actions.abandon)
+    invariant every delivery in actions.deliver { delivery.outcome is :timed_out }
+    invariant every other: Ticket {
+      if (old self).is_waiting(other) and not (old self).is_overdue(other, now) {
+        @is_waiting(other)
+      }
+    }
+
     @give_up(ticket, :timed_out, edit actions)
   }
 
@@ -107,7 +149,13 @@ pub fn Coordinator.tick(edit self, now: MonotonicTime) -> Actions<K, W, R, F> {
 }
 
 // Says when to call `tick`, if nothing else happens first. Any call may change it.
-pub fn Coordinator.next_deadline(self) -> MonotonicTime? { @roster.first_timer()?.0 }
+pub fn Coordinator.next_deadline(self) -> MonotonicTime? {
+  claim every now: MonotonicTime {
+    has_passed(result, now) == any ticket: Ticket { @is_overdue(ticket, now) }
+  }
+
+  @roster.first_timer()?.0
+}
 
 // Returns the attempt that a request for this key would join. If you keep a cache, ask this before
 // you call `complete`, and only store the result of the current attempt. Any other may be stale.
@@ -143,6 +191,60 @@ pub fn Coordinator.step(
   take event: Event<K, W, R, F>,
   now: MonotonicTime,
 ) -> Step<K, W, R, F> {
+  spec before = old self
+  spec reported = old event
+  spec actions_taken = result.actions
+  spec after = result.next
+
+  // Each request gets a ticket that's new.
+  claim (result.ticket is not none) == (reported is :request(_, _, _))
+  claim if result.ticket is some(ticket) { not before.has_issued(ticket) }
+  claim every ticket: Ticket {
+    after.has_issued(ticket) == (before.has_issued(ticket) or result.ticket == ticket)
+  }
+
+  // A ticket that's owed an outcome either gets exactly one, or is still waiting. No other does
+  // either.
+  claim every ticket: Ticket {
+    outcome_count(actions_taken.deliver, ticket) + one_if(after.is_waiting(ticket))
+      == one_if(before.is_waiting(ticket) or result.ticket == ticket)
+  }
+
+  // A wait ends at its deadline, its work's completion or its cancellation. Until then it's
+  // untouched, and so stays with its work.
+  claim every ticket: Ticket {
+    if before.wait_of(ticket) is some(wait) {
+      identical(
+        after.wait_of(ticket),
+        if ends(ticket, wait, reported, now) { none } else { some(wait) },
+      )
+    }
+  }
+
+  claim every delivery in actions_taken.deliver {
+    if before.wait_of(delivery.ticket) is some(wait) {
+      identical(delivery.waiter, wait.waiter)
+        and is_right_outcome(delivery.outcome, wait, reported, now)
+    } else {
+      reported is :request(_, waiter, _)
+        and identical(delivery.waiter, waiter)
+        and delivery.outcome is :timed_out
+    }
+  }
+
+  // A request waits for its key's current work, unless it's out of time already.
+  claim if reported is :request(key, waiter, deadline) and result.ticket is some(ticket) {
+    if has_passed(deadline, now) {
+      not after.is_waiting(ticket)
+    } else {
+      after.wait_of(ticket) is some(wait)
+        and identical(wait.waiter, waiter)
+        and wait.deadline == deadline
+        and after.current_attempt(key) == wait.attempt
+        and after.key_of(wait.attempt) == key
+    }
+  }
+
   var next = take self
   actions = match take event {
     :request(key, waiter, deadline) => {
@@ -165,6 +267,8 @@ fn Coordinator.give_up(
   take outcome: Outcome<R, F>,
   edit actions: Actions<K, W, R, F>,
 ) {
+  proved require @is_waiting(ticket)
+
   (waiter, unwanted) = @roster.leave(ticket)
   actions.deliver.push(Delivery { ticket, waiter, outcome })
   if unwanted is some(work) { actions.abandon.push(work) }

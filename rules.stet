@@ -1,0 +1,86 @@
+// The definitions that singleflight.stet's claims are written in. None of this is compiled.
+
+part of singleflight
+
+pub type Wait<W: Owned> = roster.Wait<W>
+
+pub spec fn Coordinator.wait_of(self, ticket: Ticket) -> Wait<W>? { @roster.wait_of(ticket) }
+
+// Returns an attempt's key, or none if it isn't under way.
+pub spec fn Coordinator.key_of(self, attempt: Attempt) -> K? { @roster.key_of(attempt) }
+
+pub spec fn Coordinator.has_issued(self, ticket: Ticket) -> Bool { ticket < @roster.next_ticket }
+
+pub spec fn one_if(condition: Bool) -> Int {
+  if condition { 1 } else { 0 }
+}
+
+pub spec fn outcome_count<W: Owned, R: Owned, F: Owned>(
+  deliveries: [Delivery<W, R, F>],
+  ticket: Ticket,
+) -> Int {
+  deliveries.count(delivery => delivery.ticket == ticket)
+}
+
+spec fn has_passed(deadline: MonotonicTime?, now: MonotonicTime) -> Bool {
+  deadline is some(time) and time <= now
+}
+
+spec fn ends<K: Owned, W: Owned, R: Owned, F: Owned>(
+  ticket: Ticket,
+  wait: Wait<W>,
+  event: Event<K, W, R, F>,
+  now: MonotonicTime,
+) -> Bool {
+  has_passed(wait.deadline, now)
+    or (event is :complete(attempt, _) and attempt == wait.attempt)
+    or (event is :cancel(canceled) and canceled == ticket)
+}
+
+// The outcome for a wait that this event ends. The deadline comes first.
+spec fn is_right_outcome<K: Owned, W: Owned, R: Owned, F: Owned>(
+  outcome: Outcome<R, F>,
+  wait: Wait<W>,
+  event: Event<K, W, R, F>,
+  now: MonotonicTime,
+) -> Bool {
+  if has_passed(wait.deadline, now) { return outcome is :timed_out }
+  match event {
+    :complete(_, :ok(value)) => outcome is :ok(given) and identical(given.value, value)
+    :complete(_, :failed(failure)) => outcome is :failed(given) and identical(given.value, failure)
+    :cancel(_) => outcome is :canceled
+    :request(_, _, _) | :invalidate(_) | :tick => false
+  }
+}
+
+pub spec fn Coordinator.is_overdue(self, ticket: Ticket, now: MonotonicTime) -> Bool {
+  @roster.wait_of(ticket) is some(wait) and has_passed(wait.deadline, now)
+}
+
+// Nobody has joined, and each waiter who left has one delivery, which is addressed to them.
+spec fn only_departures<K: Key + Copy + Owned, W: Owned, R: Owned, F: Owned>(
+  before: Roster<K, W>,
+  after: Roster<K, W>,
+  actions: Actions<K, W, R, F>,
+) -> Bool {
+  after.has_only_shrunk_since(before)
+    and actions.start.is_empty()
+    and (every ticket: Ticket {
+      actions.deliver.count(delivery => delivery.ticket == ticket)
+        == if before.is_waiting(ticket) and not after.is_waiting(ticket) { 1 } else { 0 }
+    })
+    and every delivery in actions.deliver {
+      before.wait_of(delivery.ticket) is some(wait) and identical(delivery.waiter, wait.waiter)
+    }
+}
+
+spec fn abandons_what_ended<K: Key + Copy + Owned, W: Owned>(
+  before: Roster<K, W>,
+  after: Roster<K, W>,
+  abandon: [Work<K>],
+) -> Bool {
+  (every work in abandon { before.key_of(work.attempt) == work.key }) and every attempt: Attempt {
+    abandon.count(work => work.attempt == attempt)
+      == if before.key_of(attempt) is not none and after.key_of(attempt) is none { 1 } else { 0 }
+  }
+}
