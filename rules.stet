@@ -11,6 +11,32 @@ pub spec fn Coordinator.key_of(self, attempt: Attempt) -> K? { @roster.key_of(at
 
 pub spec fn Coordinator.has_issued(self, ticket: Ticket) -> Bool { ticket < @roster.next_ticket }
 
+pub spec fn Coordinator.has_started(self, attempt: Attempt) -> Bool {
+  attempt < @roster.next_attempt
+}
+
+pub spec fn Coordinator.is_running(self, attempt: Attempt) -> Bool { @key_of(attempt) is not none }
+
+// Whether an attempt has a waiter who still has time.
+pub spec fn Coordinator.is_wanted(self, attempt: Attempt, now: MonotonicTime) -> Bool {
+  any ticket: Ticket {
+    @wait_of(ticket)?.attempt == attempt and not @is_overdue(ticket, now)
+  }
+}
+
+// The work that a request at this time should join.
+pub spec fn Coordinator.joinable(self, key: K, now: MonotonicTime) -> Attempt? {
+  if @current_attempt(key) is some(attempt) and @is_wanted(attempt, now) { attempt } else { none }
+}
+
+// Returns the key of a request that still has time, and none for any other event.
+spec fn timely_request<K: Copy + Owned, W: Owned, R: Owned, F: Owned>(
+  event: Event<K, W, R, F>,
+  now: MonotonicTime,
+) -> K? {
+  if event is :request(key, _, deadline) and not has_passed(deadline, now) { key } else { none }
+}
+
 pub spec fn one_if(condition: Bool) -> Int {
   if condition { 1 } else { 0 }
 }

@@ -72,6 +72,8 @@ pub fn Coordinator.complete(
   take completion: Completion<R, F>,
   now: MonotonicTime,
 ) -> Actions<K, W, R, F> {
+  claim not @is_running(attempt) by { roster.work_is_wanted(@roster, attempt) }
+
   var actions = @tick(now)
   spec on_time = @roster
   spec timeouts = actions
@@ -128,6 +130,10 @@ pub fn Coordinator.tick(edit self, now: MonotonicTime) -> Actions<K, W, R, F> {
   claim every ticket: Ticket {
     @is_waiting(ticket)
       == ((old self).is_waiting(ticket) and not (old self).is_overdue(ticket, now))
+  }
+
+  claim every attempt: Attempt { @is_running(attempt) == (old self).is_wanted(attempt, now) } by {
+    roster.work_is_wanted(@roster, attempt)
   }
 
   var actions = Actions<K, W, R, F> {}
@@ -244,6 +250,68 @@ pub fn Coordinator.step(
         and after.key_of(wait.attempt) == key
     }
   }
+
+  // A request starts work only if its key has none that's current and still wanted. No other event
+  // starts any, and an attempt's number is always new.
+  claim if timely_request(reported, now) is some(key) and before.joinable(key, now) is none {
+    actions_taken.start.size == 1
+      and actions_taken.start[0].key == key
+      and after.current_attempt(key) == actions_taken.start[0].attempt
+      and not before.has_started(actions_taken.start[0].attempt)
+  } else {
+    actions_taken.start.is_empty()
+  }
+
+  claim every attempt: Attempt {
+    after.has_started(attempt)
+      == (before.has_started(attempt) or actions_taken.start.any(work => work.attempt == attempt))
+  }
+
+  // Work stays current until it ends or its key is invalidated.
+  claim every key: K {
+    if timely_request(reported, now) == key {
+      if before.joinable(key, now) is some(attempt) { after.current_attempt(key) == attempt }
+    } else if reported is :invalidate(invalidated) and invalidated == key {
+      after.current_attempt(key) is none
+    } else {
+      after.current_attempt(key)
+        == if before.current_attempt(key) is some(attempt) and after.is_running(attempt) {
+          some(attempt)
+        } else {
+          none
+        }
+    }
+  }
+
+  // Work that ends is abandoned, once, unless it has completed for somebody.
+  claim every work in actions_taken.abandon { before.key_of(work.attempt) == work.key }
+  claim every attempt: Attempt {
+    actions_taken.abandon.count(work => work.attempt == attempt) == one_if(
+      before.is_running(attempt)
+        and not after.is_running(attempt)
+        and not (reported is :complete(completed, _)
+          and completed == attempt
+          and before.is_wanted(attempt, now))
+    )
+  }
+
+  // Nobody loses their work to someone else's impatience.
+  claim every work in actions_taken.abandon {
+    every ticket: Ticket {
+      if before.wait_of(ticket)?.attempt == work.attempt {
+        before.is_overdue(ticket, now) or (reported is :cancel(canceled) and canceled == ticket)
+      }
+    }
+  }
+
+  // Work that has ended never comes back.
+  claim every attempt: Attempt {
+    if before.has_started(attempt) and after.is_running(attempt) {
+      after.key_of(attempt) == before.key_of(attempt)
+    }
+  }
+
+  claim if reported is :complete(attempt, _) { not after.is_running(attempt) }
 
   var next = take self
   actions = match take event {
