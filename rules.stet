@@ -48,6 +48,10 @@ pub spec fn outcome_count<W: Owned, R: Owned, F: Owned>(
   deliveries.count(delivery => delivery.ticket == ticket)
 }
 
+pub spec fn attempt_count<K: Owned>(works: [Work<K>], attempt: Attempt) -> Int {
+  works.count(work => work.attempt == attempt)
+}
+
 spec fn has_passed(deadline: MonotonicTime?, now: MonotonicTime) -> Bool {
   deadline is some(time) and time <= now
 }
@@ -63,6 +67,16 @@ spec fn ends<K: Owned, W: Owned, R: Owned, F: Owned>(
     or (event is :cancel(canceled) and canceled == ticket)
 }
 
+spec fn passes_on<R: Owned, F: Owned>(
+  outcome: Outcome<R, F>,
+  completion: Completion<R, F>,
+) -> Bool {
+  match completion {
+    :ok(value) => outcome is :ok(given) and identical(given.value, value)
+    :failed(failure) => outcome is :failed(given) and identical(given.value, failure)
+  }
+}
+
 // The outcome for a wait that this event ends. The deadline comes first.
 spec fn is_right_outcome<K: Owned, W: Owned, R: Owned, F: Owned>(
   outcome: Outcome<R, F>,
@@ -72,8 +86,7 @@ spec fn is_right_outcome<K: Owned, W: Owned, R: Owned, F: Owned>(
 ) -> Bool {
   if has_passed(wait.deadline, now) { return outcome is :timed_out }
   match event {
-    :complete(_, :ok(value)) => outcome is :ok(given) and identical(given.value, value)
-    :complete(_, :failed(failure)) => outcome is :failed(given) and identical(given.value, failure)
+    :complete(_, completion) => passes_on(outcome, completion)
     :cancel(_) => outcome is :canceled
     :request(_, _, _) | :invalidate(_) | :tick => false
   }
@@ -92,8 +105,8 @@ spec fn only_departures<K: Key + Copy + Owned, W: Owned, R: Owned, F: Owned>(
   after.has_only_shrunk_since(before)
     and actions.start.is_empty()
     and (every ticket: Ticket {
-      actions.deliver.count(delivery => delivery.ticket == ticket)
-        == if before.is_waiting(ticket) and not after.is_waiting(ticket) { 1 } else { 0 }
+      outcome_count(actions.deliver, ticket)
+        == one_if(before.is_waiting(ticket) and not after.is_waiting(ticket))
     })
     and every delivery in actions.deliver {
       before.wait_of(delivery.ticket) is some(wait) and identical(delivery.waiter, wait.waiter)
@@ -106,7 +119,23 @@ spec fn abandons_what_ended<K: Key + Copy + Owned, W: Owned>(
   abandon: [Work<K>],
 ) -> Bool {
   (every work in abandon { before.key_of(work.attempt) == work.key }) and every attempt: Attempt {
-    abandon.count(work => work.attempt == attempt)
-      == if before.key_of(attempt) is not none and after.key_of(attempt) is none { 1 } else { 0 }
+    attempt_count(abandon, attempt)
+      == one_if(before.key_of(attempt) is not none and after.key_of(attempt) is none)
   }
+}
+
+// The overdue waiters have timed out, any work that this left unwanted is abandoned, and that's
+// all.
+spec fn only_time_passed<K: Key + Copy + Owned, W: Owned, R: Owned, F: Owned>(
+  before: Coordinator<K, W, R, F>,
+  after: Coordinator<K, W, R, F>,
+  actions: Actions<K, W, R, F>,
+  now: MonotonicTime,
+) -> Bool {
+  only_departures(before.roster, after.roster, actions)
+    and abandons_what_ended(before.roster, after.roster, actions.abandon)
+    and (every delivery in actions.deliver { delivery.outcome is :timed_out })
+    and every ticket: Ticket {
+      after.is_waiting(ticket) == (before.is_waiting(ticket) and not before.is_overdue(ticket, now))
+    }
 }

@@ -72,7 +72,37 @@ pub fn Coordinator.complete(
   take completion: Completion<R, F>,
   now: MonotonicTime,
 ) -> Actions<K, W, R, F> {
+  spec before = old self
+
+  claim only_departures(old @roster, @roster, result)
+  claim every ticket: Ticket {
+    @is_waiting(ticket)
+      == (before.wait_of(ticket) is some(wait)
+        and wait.attempt != attempt
+        and not has_passed(wait.deadline, now))
+  }
+
+  claim every delivery in result.deliver {
+    if before.is_overdue(delivery.ticket, now) {
+      delivery.outcome is :timed_out
+    } else {
+      passes_on(delivery.outcome, old completion)
+    }
+  }
+
   claim not @is_running(attempt) by { roster.work_is_wanted(@roster, attempt) }
+  claim every other: Attempt {
+    other == attempt or @is_running(other) == before.is_wanted(other, now)
+  }
+
+  claim every work in result.abandon { before.key_of(work.attempt) == work.key }
+  claim every other: Attempt {
+    attempt_count(result.abandon, other)
+      == one_if(before.is_running(other) and not before.is_wanted(other, now))
+  }
+
+  // A repeated completion, or one from abandoned work, does no more than a tick.
+  claim if not before.is_running(attempt) { only_time_passed(before, self, result, now) }
 
   var actions = @tick(now)
   spec on_time = @roster
@@ -108,6 +138,23 @@ pub fn Coordinator.complete(
 
 // Ends one wait with `:canceled`. A ticket that already has its outcome is ignored.
 pub fn Coordinator.cancel(edit self, ticket: Ticket, now: MonotonicTime) -> Actions<K, W, R, F> {
+  spec before = old self
+
+  claim only_departures(old @roster, @roster, result)
+  claim abandons_what_ended(old @roster, @roster, result.abandon)
+  claim every other: Ticket {
+    @is_waiting(other)
+      == (other != ticket and before.is_waiting(other) and not before.is_overdue(other, now))
+  }
+
+  claim every delivery in result.deliver {
+    if before.is_overdue(delivery.ticket, now) {
+      delivery.outcome is :timed_out
+    } else {
+      delivery.outcome is :canceled
+    }
+  }
+
   var actions = @tick(now)
   if @roster.is_waiting(ticket) { @give_up(ticket, :canceled, edit actions) }
   actions
@@ -124,14 +171,7 @@ pub fn Coordinator.invalidate(edit self, key: K, now: MonotonicTime) -> Actions<
 // Reports the time, and nothing else. The waiters whose deadlines have been reached time out,
 // earliest first.
 pub fn Coordinator.tick(edit self, now: MonotonicTime) -> Actions<K, W, R, F> {
-  claim only_departures(old @roster, @roster, result)
-  claim abandons_what_ended(old @roster, @roster, result.abandon)
-  claim every delivery in result.deliver { delivery.outcome is :timed_out }
-  claim every ticket: Ticket {
-    @is_waiting(ticket)
-      == ((old self).is_waiting(ticket) and not (old self).is_overdue(ticket, now))
-  }
-
+  claim only_time_passed(old self, self, result, now)
   claim every attempt: Attempt { @is_running(attempt) == (old self).is_wanted(attempt, now) } by {
     roster.work_is_wanted(@roster, attempt)
   }
@@ -286,7 +326,7 @@ pub fn Coordinator.step(
   // Work that ends is abandoned, once, unless it has completed for somebody.
   claim every work in actions_taken.abandon { before.key_of(work.attempt) == work.key }
   claim every attempt: Attempt {
-    actions_taken.abandon.count(work => work.attempt == attempt) == one_if(
+    attempt_count(actions_taken.abandon, attempt) == one_if(
       before.is_running(attempt)
         and not after.is_running(attempt)
         and not (reported is :complete(completed, _)

@@ -1,0 +1,98 @@
+// Laws about several calls. This file is only here for its proofs, and users can't import it.
+import ./singleflight {
+  Attempt, Coordinator, Delivery, Event, Ticket, Work, attempt_count, one_if, outcome_count,
+}
+
+pub type Flights = Coordinator<Text, Text, Text, Text>
+pub type Report = Event<Text, Text, Text, Text>
+
+// All that a coordinator has told its user since it was made, and the state that it's left in.
+pub data History {
+  flights: Flights,
+  tickets: List<Ticket> = [],
+  started: List<Work<Text>> = [],
+  abandoned: List<Work<Text>> = [],
+  delivered: List<Delivery<Text, Text, Text>> = [],
+}
+
+// No ticket is issued twice. Each is either still waiting or has had exactly one outcome, and no
+// other has had any.
+pub spec fn History.accounts_for_waiters(self) -> Bool {
+  every ticket: Ticket {
+    @tickets.count_of(ticket) <= one_if(@flights.has_issued(ticket))
+      and outcome_count(@delivered, ticket) + one_if(@flights.is_waiting(ticket))
+        == @tickets.count_of(ticket)
+  }
+}
+
+// No attempt is started or abandoned twice. One that's under way was started, and never abandoned.
+pub spec fn History.accounts_for_work(self) -> Bool {
+  every attempt: Attempt {
+    attempt_count(@started, attempt) <= one_if(@flights.has_started(attempt))
+      and attempt_count(@abandoned, attempt) + one_if(@flights.is_running(attempt))
+        <= attempt_count(@started, attempt)
+  }
+}
+
+pub fn replay(reports: [(Report, MonotonicTime)]) -> History {
+  claim result.accounts_for_waiters() and result.accounts_for_work()
+
+  var history = History { flights: Flights.new() }
+  for (event, now) in reports {
+    invariant history.accounts_for_waiters()
+    invariant history.accounts_for_work()
+
+    step = history.flights.step(event, now)
+    history.flights = step.next
+    if step.ticket is some(ticket) { history.tickets.push(ticket) }
+    history.started.extend(step.actions.start)
+    history.abandoned.extend(step.actions.abandon)
+    history.delivered.extend(step.actions.deliver)
+  }
+
+  history
+}
+
+// Once a key is invalidated, the work that its requests join is newer than that, whatever happens.
+pub fn invalidate_then_replay(
+  flights: Flights,
+  key: Text,
+  now: MonotonicTime,
+  reports: [(Report, MonotonicTime)],
+) -> Flights {
+  claim if result.current_attempt(key) is some(attempt) { not flights.has_started(attempt) }
+
+  var later = flights.step(:invalidate(key), now).next
+  for (event, time) in reports {
+    invariant if later.current_attempt(key) is some(attempt) { not flights.has_started(attempt) }
+    invariant every attempt: Attempt {
+      if flights.has_started(attempt) { later.has_started(attempt) }
+    }
+
+    later = later.step(event, time).next
+  }
+
+  later
+}
+
+// Work that has completed or been abandoned is never under way again.
+pub fn replay_from(flights: Flights, reports: [(Report, MonotonicTime)]) -> Flights {
+  claim every attempt: Attempt {
+    if flights.has_started(attempt) and not flights.is_running(attempt) {
+      not result.is_running(attempt)
+    }
+  }
+
+  var later = flights
+  for (event, now) in reports {
+    invariant every attempt: Attempt {
+      if flights.has_started(attempt) and not flights.is_running(attempt) {
+        later.has_started(attempt) and not later.is_running(attempt)
+      }
+    }
+
+    later = later.step(event, now).next
+  }
+
+  later
+}
