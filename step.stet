@@ -1,0 +1,157 @@
+// The coordinator as one function from a state and an event to the next state. Every change goes
+// through a method that it calls, so its claims state the rules for the whole package.
+
+part of singleflight
+
+// One case for each of the methods that report something.
+pub type Event<K: Owned, W: Owned, R: Owned, F: Owned> =
+  | request(K, W, MonotonicTime?)
+  | complete(Attempt, Completion<R, F>)
+  | cancel(Ticket)
+  | invalidate(K)
+  | tick
+
+// Only a request has a ticket.
+pub data Step<K: Key + Copy + Owned, W: Owned, R: Owned, F: Owned> {
+  next: Coordinator<K, W, R, F>,
+  actions: Actions<K, W, R, F>,
+  ticket: Ticket?,
+}
+
+// Reports an event and returns the next state, which suits a reducer or a replay. If you use the
+// earlier state again, this has to copy it.
+pub fn Coordinator.step(
+  take self,
+  take event: Event<K, W, R, F>,
+  now: MonotonicTime,
+) -> Step<K, W, R, F> {
+  spec before = old self
+  spec reported = old event
+  spec actions_taken = result.actions
+  spec after = result.next
+
+  // Each request gets a ticket that's new.
+  claim (result.ticket is not none) == (reported is :request(_, _, _))
+  claim if result.ticket is some(ticket) { not before.has_issued(ticket) }
+  claim every ticket: Ticket {
+    after.has_issued(ticket) == (before.has_issued(ticket) or result.ticket == ticket)
+  }
+
+  // A ticket that's owed an outcome either gets exactly one, or is still waiting. No other does
+  // either.
+  claim every ticket: Ticket {
+    outcome_count(actions_taken.deliver, ticket) + one_if(after.is_waiting(ticket))
+      == one_if(before.is_waiting(ticket) or result.ticket == ticket)
+  }
+
+  // A wait ends at its deadline, its work's completion or its cancellation. Until then it's
+  // untouched, and so stays with its work.
+  claim every ticket: Ticket {
+    if before.wait_of(ticket) is some(wait) {
+      identical(
+        after.wait_of(ticket),
+        if ends(ticket, wait, reported, now) { none } else { some(wait) },
+      )
+    }
+  }
+
+  claim every delivery in actions_taken.deliver {
+    if before.wait_of(delivery.ticket) is some(wait) {
+      identical(delivery.waiter, wait.waiter)
+        and is_right_outcome(delivery.outcome, wait, reported, now)
+    } else {
+      reported is :request(_, waiter, _)
+        and identical(delivery.waiter, waiter)
+        and delivery.outcome is :timed_out
+    }
+  }
+
+  // A request waits for its key's current work, unless it's out of time already.
+  claim if reported is :request(key, waiter, deadline) and result.ticket is some(ticket) {
+    if has_passed(deadline, now) {
+      not after.is_waiting(ticket)
+    } else {
+      after.wait_of(ticket) is some(wait)
+        and identical(wait.waiter, waiter)
+        and wait.deadline == deadline
+        and after.current_attempt(key) == wait.attempt
+        and after.key_of(wait.attempt) == key
+    }
+  }
+
+  // A request starts work only if its key has none that's current and still wanted. No other event
+  // starts any, and an attempt's number is always new.
+  claim if timely_request(reported, now) is some(key) and before.joinable(key, now) is none {
+    actions_taken.start.size == 1
+      and actions_taken.start[0].key == key
+      and after.current_attempt(key) == actions_taken.start[0].attempt
+      and not before.has_started(actions_taken.start[0].attempt)
+  } else {
+    actions_taken.start.is_empty()
+  }
+
+  claim every attempt: Attempt {
+    after.has_started(attempt)
+      == (before.has_started(attempt) or actions_taken.start.any(work => work.attempt == attempt))
+  }
+
+  // Work stays current until it ends or its key is invalidated.
+  claim every key: K {
+    if timely_request(reported, now) == key {
+      if before.joinable(key, now) is some(attempt) { after.current_attempt(key) == attempt }
+    } else if reported is :invalidate(invalidated) and invalidated == key {
+      after.current_attempt(key) is none
+    } else {
+      after.current_attempt(key)
+        == if before.current_attempt(key) is some(attempt) and after.is_running(attempt) {
+          some(attempt)
+        } else {
+          none
+        }
+    }
+  }
+
+  // Work that ends is abandoned, once, unless it has completed for somebody.
+  claim every work in actions_taken.abandon { before.key_of(work.attempt) == work.key }
+  claim every attempt: Attempt {
+    attempt_count(actions_taken.abandon, attempt) == one_if(
+      before.is_running(attempt)
+        and not after.is_running(attempt)
+        and not (reported is :complete(completed, _)
+          and completed == attempt
+          and before.is_wanted(attempt, now))
+    )
+  }
+
+  // Nobody loses their work to someone else's impatience.
+  claim every work in actions_taken.abandon {
+    every ticket: Ticket {
+      if before.wait_of(ticket)?.attempt == work.attempt {
+        before.is_overdue(ticket, now) or (reported is :cancel(canceled) and canceled == ticket)
+      }
+    }
+  }
+
+  // Work that has ended never comes back.
+  claim every attempt: Attempt {
+    if before.has_started(attempt) and after.is_running(attempt) {
+      after.key_of(attempt) == before.key_of(attempt)
+    }
+  }
+
+  claim if reported is :complete(attempt, _) { not after.is_running(attempt) }
+
+  var next = take self
+  actions = match take event {
+    :request(key, waiter, deadline) => {
+      (ticket, requested) = next.request(key, waiter, deadline, now)
+      return Step { next, actions: requested, ticket }
+    }
+    :complete(attempt, completion) => next.complete(attempt, completion, now)
+    :cancel(ticket) => next.cancel(ticket, now)
+    :invalidate(key) => next.invalidate(key, now)
+    :tick => next.tick(now)
+  }
+
+  Step { next, actions, ticket: none }
+}
