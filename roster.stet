@@ -101,7 +101,7 @@ pub fn Roster.first_timer(self) -> (MonotonicTime, Ticket)? {
 
 pub fn Roster.issue_ticket(edit self) -> Ticket {
   ticket = @next_ticket
-  @next_ticket = Ticket(Int(ticket) + 1)
+  @next_ticket = Ticket(successor(Int(ticket)))
   ticket
 }
 
@@ -136,7 +136,7 @@ pub fn Roster.join(
   joined = @current.get(key)
   attempt = joined else @next_attempt
   if joined is none {
-    @next_attempt = Attempt(Int(attempt) + 1)
+    @next_attempt = Attempt(successor(Int(attempt)))
     @current[key] = attempt
     @flights[attempt] = Flight { key, tickets: Set() }
   }
@@ -184,6 +184,9 @@ pub fn Roster.leave(edit self, ticket: Ticket) -> (W, Work<K>?) {
 
 // Closes the key's current work to new requests.
 pub fn Roster.invalidate(edit self, key: K) { @current.swap_remove(key) }
+
+// Starting over would revive old tickets and attempts. At a billion a second, this lasts 292 years.
+fn successor(number: Int) -> Int { number.checked_add(1) else panic("2^63 requests were made") }
 
 // The claims are written in terms of these definitions, which are never compiled.
 

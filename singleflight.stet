@@ -10,6 +10,8 @@
 
 pub module
 
+must only panic explicitly
+
 part rules, step
 
 import ./roster { Roster }

@@ -30,6 +30,8 @@ pub fn Coordinator.step(
   spec actions_taken = result.actions
   spec after = result.next
 
+  claim terminates
+
   // Each request gets a ticket that's new.
   claim (result.ticket is not none) == (reported is :request(_, _, _))
   claim if result.ticket is some(ticket) { not before.has_issued(ticket) }
