@@ -39,6 +39,7 @@ pub fn replay(reports: [(Report, MonotonicTime)]) -> History {
 
   var history = History { flights: Flights.new() }
   for (event, now) in reports {
+    // Each step keeps both accounts straight.
     invariant history.accounts_for_waiters()
     invariant history.accounts_for_work()
 
@@ -64,6 +65,7 @@ pub fn invalidate_then_replay(
 
   var later = flights.step(:invalidate(key), now).next
   for (event, time) in reports {
+    // Only work that has just been started can become current.
     invariant if later.current_attempt(key) is some(attempt) { not flights.has_started(attempt) }
     invariant every attempt: Attempt {
       if flights.has_started(attempt) { later.has_started(attempt) }
