@@ -1,3 +1,97 @@
 # singleflight
-Merges concurrent requests for the same key into one piece of work, and gives each waiter exactly
-one outcome.
+When many callers want the same thing at once, this package has the work done once and shares the
+answer. Each caller has its own deadline, can cancel without harming the others, and gets exactly one
+outcome. Use it to stop a cache stampede in a proxy, or to load a game's texture only once.
+
+A `Coordinator` runs nothing and reads no clock. You tell it what happened and when, and it returns
+the work to abandon, the work to start and the outcomes to deliver.
+
+## Using it
+Add it to your project with `stet add PATH/TO/singleflight local/singleflight`.
+
+```stet
+import local/singleflight { Actions, Coordinator }
+
+// The types are the key, the waiter, the work's result and its failure.
+type Loads = Coordinator<Text, Text, List<u8>, Text>
+
+// Every call returns actions, and any of them may hold timeouts, so send them all through here.
+fn carry_out(actions: Actions<Text, Text, List<u8>, Text>) {
+  for work in actions.abandon { Console.print("stop loading {work.key}") }
+  for work in actions.start { Console.print("load {work.key}") }
+  for delivery in actions.deliver {
+    Console.print(match delivery.outcome {
+      :ok(pixels) => "{delivery.waiter} gets {pixels.value.size} bytes"
+      :failed(reason) => "{delivery.waiter} fails: {reason.value}"
+      :timed_out => "{delivery.waiter} times out"
+      :canceled => "{delivery.waiter} is canceled"
+    })
+  }
+}
+
+fn main() {
+  var loads = Loads.new()
+  now = Clock.monotonic()
+
+  (_, first) = loads.request("grass.png", "hill", deadline: now + 1s, now: now)
+  carry_out(first)  // load grass.png
+  (_, second) = loads.request("grass.png", "field", deadline: none, now: now)
+  carry_out(second)  // Nothing, since it's being loaded already.
+
+  carry_out(loads.tick(now + 1s))  // hill times out
+  attempt = first.start[0].attempt
+  carry_out(loads.complete(attempt, :ok([0, 255, 0]), now + 2s))  // field gets 3 bytes
+}
+```
+
+| Call | What it does |
+|-|-|
+| `request(key, waiter, deadline, now)` | Joins the key's work, or starts it. Returns a `Ticket` as well as the actions. The deadline may be `none`. |
+| `complete(attempt, :ok(result), now)` | Gives the result to the attempt's waiters. For a failure, pass `:failed(failure)`. |
+| `cancel(ticket, now)` | Ends one wait, unless it has ended already. |
+| `invalidate(key, now)` | Makes later requests start afresh. Those already waiting stay with their work. |
+| `tick(now)` | Only reports the time. Call it at `next_deadline()`, or once a frame. |
+| `step(event, now)` | Does any of those five, and returns the next state with the actions and any ticket. The others change the state in place. |
+| `current_attempt(key)` | Returns the attempt that's open to new requests. If you keep a cache, ask before you call `complete`, and store only that attempt's result. |
+| `is_waiting(ticket)`, `waiter_count()`, `work_count()` | Say what's outstanding. |
+
+- **Order.** Each report first times out the waiters whose deadlines are at or before its `now`. So a
+  late timer changes nobody's outcome, and a deadline wins a tie. Other events count in the order of
+  your calls. Timeouts are listed first, by deadline and then by arrival, and a result's waiters by
+  arrival. Carry out `abandon` before `start`, since one call may do both for one key.
+- **Identity.** Each request has a new `Ticket`, and each piece of work a new `Attempt`. They're
+  plain numbers, as in `Int(attempt)` and `Attempt(7)`, so use them only with the coordinator that
+  issued them.
+- **Your types.** A waiter can be anything that you own, such as a connection, and is handed back
+  with its outcome. A result or a failure is shared in a `Frozen`, and is never copied.
+- **Cost.** Deadlines are kept in a sorted map, and memory follows the most waiters that were ever
+  outstanding at once. A waiter costs about 0.2 µs in all with a thousand outstanding, and about 1 µs
+  and up to 350 bytes with a million.
+
+demo/proxy.stet is a caching proxy to start from, whose clients and fetches are real tasks.
+demo/main.stet runs it: `stet build demo/main.stet -o tmp/demo && tmp/demo`.
+
+## What's proved
+These hold for any events at any times. The claims on one call are in step.stet, and those on whole
+histories are in proved.stet.
+- Each request is either still waiting or has had exactly one outcome, which went to its own waiter.
+- A wait ends at the first call that reaches its deadline, completes its work or cancels it, and gets
+  the outcome that goes with that.
+- A request that has time left joins its key's current work if anyone still wants that, and otherwise
+  starts new work. Nothing else starts work, and no attempt is started twice.
+- Work is abandoned, once, in the call where its last waiter times out or cancels, and at no other time.
+- After an invalidation, requests for that key only join newer work. Earlier waiters keep theirs.
+- Work that has ended never comes back, and completing it does no more than a `tick`.
+- `next_deadline` is the earliest time at which somebody would time out.
+- Every call ends, and no lookup or sum in the package's own code can fail, apart from three explicit
+  panics that are checked at run time. Two are for a missing waiter or attempt, which would be a bug
+  here, and one is for the 2^63rd request.
+
+The proofs are checked with Int and with Text as the four types, and `next_deadline`'s only with Int.
+
+## What's only tested
+- The order of the items in one call's actions, `waiter_count` and `work_count`. tests/model.tests
+  compares every call with a slow model of the spec.
+- Other types, such as waiters that can't be copied.
+- The demo, with many clients at once and under simulated faults.
+- A million waiters, by test/crowd.stet, which prints the times above.
