@@ -1,15 +1,23 @@
 import sim
 
-// Answers with the path, after a second.
+// Answers with the path, after a second. It notes each fetch that's stopped before then, and when.
 type EchoOrigin {}
 
 EchoOrigin is Origin {
   fn fetch(self, path: Str) -> Origin.fetch {
-    if tasks.sleep(1s) is :woke { :page(path) } else { :canceled }
+    if tasks.sleep(1s) is :woke { return :page(path) }
+    Stops.note(path)
+    :canceled
   }
 }
 
-with Origin = EchoOrigin {}, Proxy = State.new()
+shared port Stops = StopLog { note }
+
+type StopLog { stopped: List<(Text, MonotonicTime)> = [] }
+
+fn StopLog.note(edit self, path: Str) { @stopped.push((path, Clock.monotonic())) }
+
+with Stops = StopLog {}, Origin = EchoOrigin {}, Proxy = State.new()
 
 test "a stampede makes one fetch, which outlasts the clients that give up" {
   replies = serve(() => tasks.map_index(200, n => get("/a", if n % 2 == 0 { 10ms } else { 5s })))
@@ -17,6 +25,58 @@ test "a stampede makes one fetch, which outlasts the clients that give up" {
   for n, reply in replies {
     expect reply == if n % 2 == 0 { :timed_out } else { :ok(Frozen.of("/a")) }
   }
+}
+
+test "a client has its reply as soon as the origin answers, or at its own deadline" {
+  sim.set_max_delay(0ms)
+  began = Clock.monotonic()
+  waits = serve(() => tasks.map([300ms, 5s, 1h], patience => {
+    _ = get("/a", patience)
+    Clock.monotonic() - began
+  }))
+
+  expect waits == [300ms, 1s, 1s]
+}
+
+test "a fetch is stopped as soon as its last client leaves, and no other fetch is" {
+  sim.set_max_delay(0ms)
+  began = Clock.monotonic()
+  leaves_by_cancel = each(true, false)
+  (_, _, other) = serve(
+    () => tasks.all(
+      () => get("/a", 100ms),
+      () => if leaves_by_cancel {
+        tasks.cancel_when(() => get("/a", 5s), () => { _ = tasks.sleep(300ms) })
+      } else {
+        get("/a", 300ms)
+      },
+      // This client keeps the proxy going, since its end would stop every fetch.
+      () => get("/b", 5s),
+    )
+  )
+
+  expect Stops.stopped == [("/a", began + 300ms)]
+  expect other == :ok(Frozen.of("/b"))
+}
+
+test "a page is served from the cache until it's purged, and other pages stay there" {
+  serve(() => {
+    for path in ["/a", "/b"] { expect get(path, 5s) == :ok(Frozen.of(path)) }
+    Origin.fetch.answer_next(:page("new"))
+    expect get("/a", 5s) == :ok(Frozen.of("/a"))
+    purge("/a")
+    expect get("/b", 5s) == :ok(Frozen.of("/b"))
+    expect get("/a", 5s) == :ok(Frozen.of("new"))
+    expect get("/a", 5s) == :ok(Frozen.of("new"))
+  })
+}
+
+test "an origin that doesn't answer fails its clients, and is asked again by the next" {
+  serve(() => {
+    Origin.fetch.answer_next(each(:timed_out, :malformed))
+    expect get("/a", 1m) == :failed(Frozen.of(:no_answer))
+    expect get("/a", 1m) == :ok(Frozen.of("/a"))
+  })
 }
 
 test "a client whose task is canceled stops waiting" {
