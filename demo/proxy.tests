@@ -113,3 +113,65 @@ test "whatever fails, each client gets one reply about its own page, and nothing
   expect Proxy.flights.waiter_count() == 0 and Proxy.flights.work_count() == 0
   expect Proxy.replies.is_empty() and Proxy.wanted.is_empty()
 }
+
+// Answers, after a second, with the edition that the page had when the fetch began.
+type NewsOrigin {}
+
+NewsOrigin is Origin {
+  fn fetch(self, _path: Str) -> Origin.fetch {
+    edition = Newsroom.edition()
+    if tasks.sleep(1s) is :woke { :page("{edition}") } else { :canceled }
+  }
+}
+
+shared port Newsroom = Editions { edition, publish }
+
+type Editions { latest: Int = 0 }
+
+fn Editions.edition(self) -> Int { @latest }
+
+fn Editions.publish(edit self) { @latest += 1 }
+
+with Newsroom = Editions {}
+
+fn revise_news() {
+  Newsroom.publish()
+  purge("/news")
+}
+
+test "a purged fetch isn't cached, even if it ends while a newer one is under way"
+    with Origin = NewsOrigin {} {
+  (before, after, later) = serve(
+    () => tasks.all(
+      () => get("/news", 5s),
+      () => {
+        _ = tasks.sleep(500ms)
+        revise_news()
+        get("/news", 5s)
+      },
+      // By now the first fetch has ended, and the second hasn't.
+      () => {
+        _ = tasks.sleep(1200ms)
+        get("/news", 5s)
+      },
+    )
+  )
+
+  expect before == :ok(Frozen.of("0"))
+  expect after == :ok(Frozen.of("1")) and later == after
+  expect Origin.fetch.calls.size == 2
+}
+
+test "whatever fails, nobody gets a page that was purged before they asked"
+    with Origin = NewsOrigin {} {
+  simulate(() => serve(() => tasks.each_index(4, _ => {
+    for _ in 0..2 {
+      _ = tasks.sleep(Sim.below(4) * 400ms)
+      if Sim.below(3) == 0 { revise_news() }
+      edition = Newsroom.edition()
+      if get("/news", Sim.below(4) * 600ms) is :ok(page) {
+        expect page.value.to_int() is some(given) and given >= edition
+      }
+    }
+  })))
+}
