@@ -83,9 +83,8 @@ histories are in proved.stet.
 - After an invalidation, requests for that key only join newer work. Earlier waiters keep theirs.
 - Work that has ended never comes back, and completing it does no more than a `tick`.
 - `next_deadline` is the earliest time at which somebody would time out.
-- Every call ends, and no lookup or sum in the package's own code can fail, apart from three explicit
-  panics that are checked at run time. Two are for a missing waiter or attempt, which would be a bug
-  here, and one is for the 2^63rd request.
+- Every report ends, and none panics unless a counter runs out. That's checked at run time, and takes
+  2^63 requests, or 2^48 deadlines outstanding at once. Running out of memory isn't covered.
 
 The proofs are checked with Int and with Text as the four types, and `next_deadline`'s only with Int.
 

@@ -168,14 +168,13 @@ pub fn Roster.leave(edit self, ticket: Ticket) -> (W, Work<K>?) {
 
   claim @waiter_count() == (old self).waiter_count() - 1
 
-  Wait { waiter, attempt, deadline } =
-    @waits.swap_remove(ticket) else panic("only a waiter can leave")
+  Wait { waiter, attempt, deadline } = @waits.swap_remove(ticket) else never
   if deadline is some(time) { _ = @timers.remove((time, ticket)) }
   edit tickets = @flights[attempt].tickets
   tickets.swap_remove(ticket)
   if not tickets.is_empty() { return (waiter, none) }
 
-  flight = @flights.swap_remove(attempt) else panic("a waiter's work is under way")
+  flight = @flights.swap_remove(attempt) else never
 
   // If this work was invalidated, its key may have newer work by now.
   if @current.get(flight.key) == attempt { @current.swap_remove(flight.key) }

@@ -198,6 +198,7 @@ pub fn Coordinator.tick(edit self, now: MonotonicTime) -> Actions<K, W, R, F> {
 
 // Says when to call `tick`, if nothing else happens first. Any call may change it.
 pub fn Coordinator.next_deadline(self) -> MonotonicTime? {
+  claim never panics
   claim every now: MonotonicTime {
     has_passed(result, now) == any ticket: Ticket { @is_overdue(ticket, now) }
   }
