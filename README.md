@@ -83,14 +83,16 @@ histories are in proved.stet.
 - After an invalidation, requests for that key only join newer work. Earlier waiters keep theirs.
 - Work that has ended never comes back, and completing it does no more than a `tick`.
 - `next_deadline` is the earliest time at which somebody would time out.
+- `waiter_count` is the number of requests that are waiting, and `work_count` is the number of attempts
+  that are under way, including invalidated ones.
 - Every report ends, and none panics unless a counter runs out. That's checked at run time, and takes
   2^63 requests, or 2^48 deadlines outstanding at once. Running out of memory isn't covered.
 
 The proofs are checked with Int and with Text as the four types, and `next_deadline`'s only with Int.
 
 ## What's only tested
-- The order of the items in one call's actions, `waiter_count` and `work_count`. tests/model.tests
-  compares every call with a slow model of the spec.
+- The order of the items in one call's actions. tests/model.tests compares every call with a slow
+  model of the spec.
 - Other types, such as waiters that can't be copied.
 - The demo, with many clients at once and under simulated faults.
 - A million waiters, by test/crowd.stet, which prints the times above.

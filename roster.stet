@@ -69,7 +69,11 @@ pub fn Roster.waiter_count(self) -> Size { @waits.size }
 
 pub fn Roster.work_count(self) -> Size { @flights.size }
 
-pub fn Roster.is_waiting(self, ticket: Ticket) -> Bool { @waits.has(ticket) }
+pub fn Roster.is_waiting(self, ticket: Ticket) -> Bool {
+  claim result == (@wait_of(ticket) is not none)
+
+  @waits.has(ticket)
+}
 
 pub fn Roster.current_attempt(self, key: K) -> Attempt? { @current.get(key) }
 
@@ -193,6 +197,10 @@ pub spec fn Roster.wait_of(self, ticket: Ticket) -> Wait<W>? { @waits.get(ticket
 
 // Returns an attempt's key, or none if it isn't under way.
 pub spec fn Roster.key_of(self, attempt: Attempt) -> K? { @flights.get(attempt)?.key }
+
+pub spec fn Roster.tickets(self) -> [Ticket] { @waits.keys() }
+
+pub spec fn Roster.attempts(self) -> [Attempt] { @flights.keys() }
 
 // Waiters and work may have gone, but what remains is as it was, and nothing has been added.
 pub spec fn Roster.has_only_shrunk_since(self, before: Roster<K, W>) -> Bool {

@@ -213,10 +213,26 @@ pub fn Coordinator.current_attempt(self, key: K) -> Attempt? { @roster.current_a
 pub fn Coordinator.is_waiting(self, ticket: Ticket) -> Bool { @roster.is_waiting(ticket) }
 
 // The number of requests that have no outcome yet.
-pub fn Coordinator.waiter_count(self) -> Size { @roster.waiter_count() }
+pub fn Coordinator.waiter_count(self) -> Size {
+  spec tickets = @roster.tickets()
+
+  // It's the size of a list that has each waiting ticket once, and no other.
+  claim result == tickets.size
+    and every ticket: Ticket { tickets.count_of(ticket) == one_if(@is_waiting(ticket)) }
+
+  @roster.waiter_count()
+}
 
 // The number of attempts that are under way.
-pub fn Coordinator.work_count(self) -> Size { @roster.work_count() }
+pub fn Coordinator.work_count(self) -> Size {
+  spec attempts = @roster.attempts()
+
+  // It's the size of a list that has each running attempt once, and no other.
+  claim result == attempts.size
+    and every attempt: Attempt { attempts.count_of(attempt) == one_if(@is_running(attempt)) }
+
+  @roster.work_count()
+}
 
 // Ends a wait before its work has finished, and abandons the work if nobody else wants it.
 fn Coordinator.give_up(
