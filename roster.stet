@@ -88,7 +88,7 @@ pub fn Roster.tickets_of(self, attempt: Attempt) -> List<Ticket> {
   flight.tickets.keys().sorted()
 }
 
-// Returns the earliest deadline, and whose it is.
+// Returns the earliest deadline, and whose it is. A tie goes to the request that arrived first.
 pub fn Roster.first_timer(self) -> (MonotonicTime, Ticket)? {
   claim if result is some((time, ticket)) {
     @wait_of(ticket) is some(wait) and wait.deadline == time
@@ -96,7 +96,7 @@ pub fn Roster.first_timer(self) -> (MonotonicTime, Ticket)? {
 
   claim every ticket: Ticket {
     if @wait_of(ticket) is some(wait) and wait.deadline is some(time) {
-      result is some((first, _)) and first <= time
+      result is some(first) and first <= (time, ticket)
     }
   }
 

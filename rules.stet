@@ -96,6 +96,21 @@ pub spec fn Coordinator.is_overdue(self, ticket: Ticket, now: MonotonicTime) -> 
   @roster.wait_of(ticket) is some(wait) and has_passed(wait.deadline, now)
 }
 
+// Whether one ticket's outcome belongs ahead of another's. Waiters who were overdue come first, by
+// deadline and then by arrival, and the rest follow by arrival.
+spec fn Coordinator.is_ahead(self, first: Ticket, second: Ticket, now: MonotonicTime) -> Bool {
+  if not @is_overdue(second, now) { return @is_overdue(first, now) or first < second }
+  @wait_of(first)?.deadline is some(early)
+    and @wait_of(second)?.deadline is some(late)
+    and (early, first) < (late, second)
+}
+
+spec fn Coordinator.is_in_order(self, deliveries: [Delivery<W, R, F>], now: MonotonicTime) -> Bool {
+  every j in 0..deliveries.size {
+    every i in 0..j { @is_ahead(deliveries[i].ticket, deliveries[j].ticket, now) }
+  }
+}
+
 // Nobody has joined, and each waiter who left has one delivery, which is addressed to them.
 spec fn only_departures<K: Key + Copy + Owned, W: Owned, R: Owned, F: Owned>(
   before: Roster<K, W>,
@@ -135,6 +150,7 @@ spec fn only_time_passed<K: Key + Copy + Owned, W: Owned, R: Owned, F: Owned>(
   only_departures(before.roster, after.roster, actions)
     and abandons_what_ended(before.roster, after.roster, actions.abandon)
     and (every delivery in actions.deliver { delivery.outcome is :timed_out })
+    and before.is_in_order(actions.deliver, now)
     and every ticket: Ticket {
       after.is_waiting(ticket) == (before.is_waiting(ticket) and not before.is_overdue(ticket, now))
     }

@@ -92,6 +92,7 @@ pub fn Coordinator.complete(
     }
   }
 
+  claim before.is_in_order(result.deliver, now)
   claim not @is_running(attempt) by { roster.work_is_wanted(@roster, attempt) }
   claim every other: Attempt {
     other == attempt or @is_running(other) == before.is_wanted(other, now)
@@ -131,6 +132,11 @@ pub fn Coordinator.complete(
       }
     }
 
+    invariant before.is_in_order(actions.deliver, now)
+    invariant every delivery in actions.deliver {
+      before.is_overdue(delivery.ticket, now) or (done > 0 and delivery.ticket <= tickets[done - 1])
+    }
+
     (waiter, _) = @roster.leave(ticket)
     actions.deliver.push(Delivery { ticket, waiter, outcome })
   }
@@ -156,6 +162,8 @@ pub fn Coordinator.cancel(edit self, ticket: Ticket, now: MonotonicTime) -> Acti
       delivery.outcome is :canceled
     }
   }
+
+  claim before.is_in_order(result.deliver, now)
 
   var actions = @tick(now)
   if @roster.is_waiting(ticket) { @give_up(ticket, :canceled, edit actions) }
@@ -187,6 +195,13 @@ pub fn Coordinator.tick(edit self, now: MonotonicTime) -> Actions<K, W, R, F> {
     invariant every other: Ticket {
       if (old self).is_waiting(other) and not (old self).is_overdue(other, now) {
         @is_waiting(other)
+      }
+    }
+
+    invariant (old self).is_in_order(actions.deliver, now)
+    invariant every delivery in actions.deliver {
+      every other: Ticket {
+        if @is_waiting(other) { (old self).is_ahead(delivery.ticket, other, now) }
       }
     }
 

@@ -148,6 +148,13 @@ test "timeouts come in order of deadline, and then of arrival" {
     == ["abandon b #1", "bo times out", "cy times out", "ann times out"]
 }
 
+test "a request that's already out of time is listed after the timeouts that were due before it came" {
+  var flights = Flights.new()
+  _ = flights.request("a", "ann", at(5), at(0))
+  expect described(flights.request("b", "bo", at(each(2, 5, 6)), at(6)).1)
+    == ["abandon a #0", "ann times out", "bo times out"]
+}
+
 test "a deadline beats a result or a cancellation that ties with it or is later, with no tick" {
   var flights = Flights.new()
   (ann, _) = flights.request("a", "ann", at(5), at(0))
