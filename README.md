@@ -59,7 +59,8 @@ fn main() {
   late timer changes nobody's outcome, and a deadline wins a tie. Other events count in the order of
   your calls. Those timeouts are listed first, by deadline and then by arrival. The event's own
   outcomes follow: a result's waiters by arrival, a cancellation, or the timeout of a request that
-  came too late. Carry out `abandon` before `start`, since one call may do both for one key.
+  came too late. Abandoned work is listed in the order that it lost its last waiter. Carry out
+  `abandon` before `start`, since one call may do both for one key.
 - **Identity.** Each request has a new `Ticket`, and each piece of work a new `Attempt`. They're
   plain numbers, as in `Int(attempt)` and `Attempt(7)`, so use them only with the coordinator that
   issued them.
@@ -78,7 +79,7 @@ histories are in proved.stet.
 - Each request is either still waiting or has had exactly one outcome, which went to its own waiter.
 - A wait ends at the first call that reaches its deadline, completes its work or cancels it, and gets
   the outcome that goes with that.
-- A call's outcomes are listed in the order that's given above.
+- A call's outcomes, and the work that it abandons, are listed in the order that's given above.
 - A request that has time left joins its key's current work if anyone still wants that, and otherwise
   starts new work. Nothing else starts work, and no attempt is started twice.
 - Work is abandoned, once, in the call where its last waiter times out or cancels, and at no other time.
@@ -93,8 +94,7 @@ histories are in proved.stet.
 The proofs are checked with Int and with Text as the four types, and `next_deadline`'s only with Int.
 
 ## What's only tested
-- The order of the work that one call abandons. tests/model.tests compares every call with a slow
+- Other types, such as waiters that can't be copied. tests/model.tests compares every call with a slow
   model of the spec.
-- Other types, such as waiters that can't be copied.
 - The demo, with many clients at once and under simulated faults.
 - A million waiters, by test/crowd.stet, which prints the times above.

@@ -111,6 +111,30 @@ spec fn Coordinator.is_in_order(self, deliveries: [Delivery<W, R, F>], now: Mono
   }
 }
 
+// Whether all of an attempt's waiters belong ahead of this ticket.
+spec fn Coordinator.are_all_ahead(
+  self,
+  attempt: Attempt,
+  ticket: Ticket,
+  now: MonotonicTime,
+) -> Bool {
+  every other: Ticket {
+    if @wait_of(other)?.attempt == attempt { @is_ahead(other, ticket, now) }
+  }
+}
+
+// Abandoned work is listed in the order that it lost its last waiter.
+spec fn Coordinator.abandons_in_order(self, abandon: [Work<K>], now: MonotonicTime) -> Bool {
+  every j in 0..abandon.size {
+    every i in 0..j {
+      any last: Ticket {
+        @wait_of(last)?.attempt == abandon[j].attempt
+          and @are_all_ahead(abandon[i].attempt, last, now)
+      }
+    }
+  }
+}
+
 // Nobody has joined, and each waiter who left has one delivery, which is addressed to them.
 spec fn only_departures<K: Key + Copy + Owned, W: Owned, R: Owned, F: Owned>(
   before: Roster<K, W>,
@@ -151,6 +175,7 @@ spec fn only_time_passed<K: Key + Copy + Owned, W: Owned, R: Owned, F: Owned>(
     and abandons_what_ended(before.roster, after.roster, actions.abandon)
     and (every delivery in actions.deliver { delivery.outcome is :timed_out })
     and before.is_in_order(actions.deliver, now)
+    and before.abandons_in_order(actions.abandon, now)
     and every ticket: Ticket {
       after.is_waiting(ticket) == (before.is_waiting(ticket) and not before.is_overdue(ticket, now))
     }

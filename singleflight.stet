@@ -93,6 +93,7 @@ pub fn Coordinator.complete(
   }
 
   claim before.is_in_order(result.deliver, now)
+  claim before.abandons_in_order(result.abandon, now)
   claim not @is_running(attempt) by { roster.work_is_wanted(@roster, attempt) }
   claim every other: Attempt {
     other == attempt or @is_running(other) == before.is_wanted(other, now)
@@ -164,9 +165,17 @@ pub fn Coordinator.cancel(edit self, ticket: Ticket, now: MonotonicTime) -> Acti
   }
 
   claim before.is_in_order(result.deliver, now)
+  claim before.abandons_in_order(result.abandon, now)
 
   var actions = @tick(now)
-  if @roster.is_waiting(ticket) { @give_up(ticket, :canceled, edit actions) }
+  if @roster.is_waiting(ticket) {
+    // All that's listed so far came of deadlines, and this waiter still had time.
+    prove every delivery in actions.deliver { before.is_overdue(delivery.ticket, now) }
+    prove every work in actions.abandon { before.are_all_ahead(work.attempt, ticket, now) }
+
+    @give_up(ticket, :canceled, edit actions)
+  }
+
   actions
 }
 
@@ -199,11 +208,22 @@ pub fn Coordinator.tick(edit self, now: MonotonicTime) -> Actions<K, W, R, F> {
     }
 
     invariant (old self).is_in_order(actions.deliver, now)
-    invariant every delivery in actions.deliver {
+    invariant (old self).abandons_in_order(actions.abandon, now)
+    invariant every gone: Ticket {
       every other: Ticket {
-        if @is_waiting(other) { (old self).is_ahead(delivery.ticket, other, now) }
+        if (old self).is_waiting(gone) and not @is_waiting(gone) and @is_waiting(other) {
+          (old self).is_ahead(gone, other, now)
+        }
       }
     }
+
+    // The first timer's waiter is ahead of all the others who remain.
+    prove every other: Ticket {
+      if other != ticket and @is_waiting(other) { (old self).is_ahead(ticket, other, now) }
+    }
+
+    // And it's behind all the waiters of the work that has been abandoned so far.
+    prove every work in actions.abandon { (old self).are_all_ahead(work.attempt, ticket, now) }
 
     @give_up(ticket, :timed_out, edit actions)
   }

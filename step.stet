@@ -73,6 +73,7 @@ pub fn Coordinator.step(
 
   // Timeouts that were due are listed first, earliest first, and then the event's own outcomes.
   claim before.is_in_order(actions_taken.deliver, now)
+  claim before.abandons_in_order(actions_taken.abandon, now)
 
   // A request waits for its key's current work, unless it's out of time already.
   claim if reported is :request(key, waiter, deadline) and result.ticket is some(ticket) {
