@@ -52,7 +52,7 @@ fn main() {
 | `invalidate(key, now)` | Makes later requests start afresh. Those already waiting stay with their work. |
 | `tick(now)` | Only reports the time. Call it at `next_deadline()`, or once a frame. |
 | `step(event, now)` | Does any of those five, and returns the next state with the actions and any ticket. The others change the state in place. |
-| `current_attempt(key)` | Returns the attempt that's open to new requests. If you keep a cache, ask before you call `complete`, and store only that attempt's result. |
+| `current_attempt(key)` | Returns the key's attempt that's under way and hasn't been invalidated, as of the last report. A later request joins it only if one of its waiters still has time by then. If you keep a cache, ask before you call `complete`, and store only that attempt's result. |
 | `is_waiting(ticket)`, `waiter_count()`, `work_count()` | Say what's outstanding. |
 
 - **Order.** Each report first times out the waiters whose deadlines are at or before its `now`. So a
@@ -85,6 +85,7 @@ histories are in proved.stet.
 - Work is abandoned, once, in the call where its last waiter times out or cancels, and at no other time.
 - After an invalidation, requests for that key only join newer work. Earlier waiters keep theirs.
 - Work that has ended never comes back, and completing it does no more than a `tick`.
+- After any report, `current_attempt` is the work that a request at that same time would join.
 - `next_deadline` is the earliest time at which somebody would time out.
 - `waiter_count` is the number of requests that are waiting, and `work_count` is the number of attempts
   that are under way, including invalidated ones.

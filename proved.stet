@@ -98,3 +98,29 @@ pub fn replay_from(flights: Flights, reports: [(Report, MonotonicTime)]) -> Flig
 
   later
 }
+
+// After any report, a request at that same time joins the key's current attempt, and starts work
+// only if there's none.
+pub fn request_joins_current(
+  flights: Flights,
+  event: Report,
+  key: Text,
+  waiter: Text,
+  now: MonotonicTime,
+) -> ProofOnly<Bool> {
+  claim result
+
+  later = flights.step(event, now).next
+  prove every ticket: Ticket { not later.is_overdue(ticket, now) }
+  prove later.joinable(key, now) == later.current_attempt(key)
+  asked = later.step(:request(key, waiter, none), now)
+  proof_only(
+    if later.current_attempt(key) is some(attempt) {
+      asked.actions.start.is_empty()
+        and asked.ticket is some(ticket)
+        and asked.next.wait_of(ticket)?.attempt == attempt
+    } else {
+      asked.actions.start.size == 1
+    }
+  )
+}

@@ -20,7 +20,7 @@ type Flight<K: Owned> { key: K, tickets: Set<Ticket> }
 pub type Roster<K: Key + Copy + Owned, W: Owned> {
   waits: Map<Ticket, Wait<W>>,
   flights: Map<Attempt, Flight<K>>,
-  // The work that a new request for each key would join. Invalidated work isn't here.
+  // Each key's work that's open to new requests. Invalidated work isn't here.
   current: Map<K, Attempt>,
   // The waits that have deadlines, earliest first. Those that tie are in order of arrival.
   timers: SortedMap<(MonotonicTime, Ticket), ()>,

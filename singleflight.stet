@@ -241,9 +241,18 @@ pub fn Coordinator.next_deadline(self) -> MonotonicTime? {
   @roster.first_timer()?.0
 }
 
-// Returns the attempt that a request for this key would join. If you keep a cache, ask this before
-// you call `complete`, and only store the result of the current attempt. Any other may be stale.
-pub fn Coordinator.current_attempt(self, key: K) -> Attempt? { @roster.current_attempt(key) }
+// Returns the key's attempt that's under way and hasn't been invalidated, as of the last report. A
+// later request joins it only if one of its waiters still has time by then.
+//
+// If you keep a cache, ask this before you call `complete`, and only store the result of the
+// current attempt. Any other may be stale.
+pub fn Coordinator.current_attempt(self, key: K) -> Attempt? {
+  claim if result is some(attempt) {
+    @key_of(attempt) == key and any ticket: Ticket { @wait_of(ticket)?.attempt == attempt }
+  }
+
+  @roster.current_attempt(key)
+}
 
 pub fn Coordinator.is_waiting(self, ticket: Ticket) -> Bool { @roster.is_waiting(ticket) }
 

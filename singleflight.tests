@@ -193,6 +193,19 @@ test "a request doesn't revive work whose last waiter is out of time" {
     == ["abandon a #0", "start a #1", "ann times out"]
 }
 
+test "work is current until a call reports that its last waiter is out of time" {
+  var flights = Flights.new()
+  _ = flights.request("a", "ann", at(5), at(0))
+  expect flights.current_attempt("a") == Attempt(0)
+  if each(true, false) {
+    _ = flights.tick(at(6))
+    expect flights.current_attempt("a") is none
+  }
+
+  expect flights.request("a", "bo", none, at(6)).1.start.map(work => work.attempt) == [Attempt(1)]
+  expect flights.current_attempt("a") == Attempt(1)
+}
+
 test "a time that goes backward undoes nothing, and times nobody out" {
   var flights = Flights.new()
   _ = flights.request("a", "ann", at(5), at(0))
