@@ -81,18 +81,20 @@ histories are in proved.stet.
   the outcome that goes with that.
 - A call's outcomes, and the work that it abandons, are listed in the order that's given above.
 - A request that has time left joins its key's current work if anyone still wants that, and otherwise
-  starts new work. Nothing else starts work, and no attempt is started twice.
+  starts new work. Nothing else starts work, and no attempt is started twice. A key that isn't
+  invalidated never has two attempts under way at once.
 - Work is abandoned, once, in the call where its last waiter times out or cancels, and at no other time.
 - After an invalidation, requests for that key only join newer work. Earlier waiters keep theirs.
 - Work that has ended never comes back, and completing it does no more than a `tick`.
 - After any report, `current_attempt` is the work that a request at that same time would join.
-- `next_deadline` is the earliest time at which somebody would time out.
+- `next_deadline` is the earliest time at which somebody would time out. A `tick` at that time answers
+  somebody, and leaves only later deadlines.
 - `waiter_count` is the number of requests that are waiting, and `work_count` is the number of attempts
   that are under way, including invalidated ones.
 - Every report ends, and none panics unless a counter runs out. That's checked at run time, and takes
   2^63 requests, or 2^48 deadlines outstanding at once. Running out of memory isn't covered.
 
-The proofs are checked with Int and with Text as the four types, and `next_deadline`'s only with Int.
+The proofs are checked with Text as the four types, and `work_count`'s with Int.
 
 ## What's only tested
 - Other types, such as waiters that can't be copied. tests/model.tests compares every call with a slow

@@ -36,12 +36,14 @@ pub spec fn History.accounts_for_work(self) -> Bool {
 
 pub fn replay(reports: [(Report, MonotonicTime)]) -> History {
   claim result.accounts_for_waiters() and result.accounts_for_work()
+  claim result.tickets.size == reports.count(report => report.0 is :request(_, _, _))
 
   var history = History { flights: Flights.new() }
-  for (event, now) in reports {
+  for done, (event, now) in reports {
     // Each step keeps both accounts straight.
     invariant history.accounts_for_waiters()
     invariant history.accounts_for_work()
+    invariant history.tickets.size == reports[..done].count(report => report.0 is :request(_, _, _))
 
     step = history.flights.step(event, now)
     history.flights = step.next
@@ -54,6 +56,37 @@ pub fn replay(reports: [(Report, MonotonicTime)]) -> History {
   history
 }
 
+// Unless a key is invalidated, its work is never under way twice at once.
+pub fn replay_without_invalidating(key: Text, reports: [(Report, MonotonicTime)]) -> Flights {
+  require reports.all(report => report.0 != :invalidate(key))
+  claim every first: Attempt {
+    every second: Attempt {
+      if result.key_of(first) == key and result.key_of(second) == key { first == second }
+    }
+  }
+
+  var flights = Flights.new()
+  for (event, now) in reports {
+    // The key's only work is its current work.
+    invariant every attempt: Attempt {
+      if flights.key_of(attempt) == key { flights.current_attempt(key) == attempt }
+    }
+
+    flights = flights.step(event, now).next
+  }
+
+  flights
+}
+
+// Whether every request for this key since `earlier` is waiting for work that began since then too.
+pub spec fn waits_for_newer_work(flights: Flights, key: Text, earlier: Flights) -> Bool {
+  every ticket: Ticket {
+    if flights.wait_of(ticket) is some(wait) and flights.key_of(wait.attempt) == key {
+      earlier.has_issued(ticket) or not earlier.has_started(wait.attempt)
+    }
+  }
+}
+
 // Once a key is invalidated, the work that its requests join is newer than that, whatever happens.
 pub fn invalidate_then_replay(
   flights: Flights,
@@ -62,6 +95,7 @@ pub fn invalidate_then_replay(
   reports: [(Report, MonotonicTime)],
 ) -> Flights {
   claim if result.current_attempt(key) is some(attempt) { not flights.has_started(attempt) }
+  claim waits_for_newer_work(result, key, flights)
 
   var later = flights.step(:invalidate(key), now).next
   for (event, time) in reports {
@@ -70,6 +104,8 @@ pub fn invalidate_then_replay(
     invariant every attempt: Attempt {
       if flights.has_started(attempt) { later.has_started(attempt) }
     }
+
+    invariant waits_for_newer_work(later, key, flights)
 
     later = later.step(event, time).next
   }
@@ -123,4 +159,14 @@ pub fn request_joins_current(
       asked.actions.start.size == 1
     }
   )
+}
+
+// A user who ticks at `next_deadline` never wakes for nothing, or for the same time twice.
+pub fn tick_when_due(flights: Flights) -> Bool {
+  claim result
+
+  due = flights.next_deadline() else return true
+  step = flights.step(:tick, due)
+  not step.actions.deliver.is_empty()
+    and not (step.next.next_deadline() is some(next) and next <= due)
 }
