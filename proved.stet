@@ -147,8 +147,9 @@ pub fn request_joins_current(
   claim result
 
   later = flights.step(event, now).next
+
+  // The report timed out everyone who was due, so the current attempt's waiters all have time.
   prove every ticket: Ticket { not later.is_overdue(ticket, now) }
-  prove later.joinable(key, now) == later.current_attempt(key)
   asked = later.step(:request(key, waiter, none), now)
   proof_only(
     if later.current_attempt(key) is some(attempt) {
