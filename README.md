@@ -67,7 +67,7 @@ fn main() {
 - **Your types.** A waiter can be anything that you own, such as a connection, and is handed back
   with its outcome. A result or a failure is shared in a `Frozen`, and is never copied.
 - **Cost.** Deadlines are kept in a sorted map, and memory follows the most waiters that were ever
-  outstanding at once. A waiter costs about 0.2 µs in all with a thousand outstanding, and about 1 µs
+  outstanding at once. A waiter costs about 0.2 µs in all with a thousand outstanding, and 1 to 2 µs
   and up to 350 bytes with a million.
 
 demo/proxy.stet is a caching proxy to start from, whose clients and fetches are real tasks.
@@ -94,10 +94,18 @@ histories are in proved.stet.
 - Every report ends, and none panics unless a counter runs out. That's checked at run time, and takes
   2^63 requests, or 2^48 deadlines outstanding at once. Running out of memory isn't covered.
 
-The proofs are checked with Text as the four types, and `work_count`'s with Int.
+Where the proofs stop:
+- They're checked for particular types: Text as all four, or Int for `work_count`. `step`'s claims are
+  checked for both.
+- They end at the actions that a call returns. Carrying those out, reporting the time and passing
+  only this coordinator's tickets and attempts are up to you.
+- They rely on the claims of Stet's own maps, sets and lists.
 
 ## What's only tested
-- Other types, such as waiters that can't be copied. tests/model.tests compares every call with a slow
-  model of the spec.
-- The demo, with many clients at once and under simulated faults.
-- A million waiters, by test/crowd.stet, which prints the times above.
+- Other types, such as waiters that can't be copied.
+- That the claims say what the spec means. tests/model.tests compares every call with a slow model of it.
+- The demo's own code. Its tests check when clients are woken and fetches are stopped, and what's cached
+  and purged. With several clients at once and under simulated faults, each gets one reply, and nobody
+  gets a page that was purged before they asked. Its panic for a missing reply is checked at run time.
+- A million waiters, by test/crowd.stet. It checks the counts and prints the times above, but no test
+  sets a limit on time or memory.
