@@ -32,3 +32,47 @@ test "slow work doesn't hold memory for the crowd that gave up on it" {
     expect flights.waiter_count() == 100
   })
 }
+
+// A crowd asks for one key, and then leaves it, apart from a few who stay for good.
+data Wave {
+  crowd: Int where 1 <= it <= 300,
+  stayers: Int where 0 <= it <= 2,
+  exit: Exit,
+  is_new_key: Bool,
+  invalidates: Bool,
+}
+
+// A completion answers the stayers too.
+type Exit = time_out | cancel | complete
+
+// Returns the most waiters that were outstanding during the wave.
+fn pass_through(edit flights: Flights, wave: Wave, round: Int) -> Int {
+  key = if wave.is_new_key { round } else { 0 }
+  now = at(round)
+  for waiter in 0..wave.stayers { _ = flights.request(key, waiter, at(1_000_000), now) }
+  tickets = List.filled_by(wave.crowd, waiter => flights.request(key, waiter, now + 1s, now).0)
+  attempt = flights.current_attempt(key) else panic("the crowd is waiting")
+  most = flights.waiter_count()
+  if wave.invalidates { _ = flights.invalidate(key, now) }
+  match wave.exit {
+    :time_out => _ = flights.tick(now + 1s)
+    :cancel => for ticket in tickets { _ = flights.cancel(ticket, now) }
+    :complete => _ = flights.complete(attempt, :ok(0), now)
+  }
+
+  most
+}
+
+test "however crowds come and go, memory follows the most waiters at once" (
+  first: Wave,
+  second: Wave,
+) {
+  tasks.isolated(limits, () => {
+    var flights = Flights.new(), most = 0
+    for round in 0..100 {
+      most =
+        max(most, pass_through(edit flights, if round % 2 == 0 { first } else { second }, round))
+      expect memory_used() <= bytes_when_idle + most * bytes_per_waiter
+    }
+  })
+}
