@@ -107,5 +107,6 @@ Where the proofs stop:
 - The demo's own code. Its tests check when clients are woken and fetches are stopped, and what's cached
   and purged. With several clients at once and under simulated faults, each gets one reply, and nobody
   gets a page that was purged before they asked. Its panic for a missing reply is checked at run time.
-- A million waiters, by test/crowd.stet. It checks the counts and prints the times above, but no test
-  sets a limit on time or memory.
+- That memory follows the most waiters at once, however crowds come and go, by tests/memory.tests.
+- A million waiters, by test/crowd.stet. It checks the counts and prints the times above, but sets no
+  limit on time or memory.

@@ -15,7 +15,12 @@ pub data Work<K: Owned> { attempt: Attempt, key: K }
 pub data Wait<W: Owned> { waiter: W, attempt: Attempt, deadline: MonotonicTime? }
 
 // Work that's under way, and the requests that are waiting for it.
-type Flight<K: Owned> { key: K, tickets: Set<Ticket> }
+type Flight<K: Owned> {
+  key: K,
+  tickets: Set<Ticket>,
+  // The most tickets that a leaving waiter has found, since the set last gave back its spare room.
+  peak: Size = 0,
+}
 
 pub type Roster<K: Key + Copy + Owned, W: Owned> {
   waits: Map<Ticket, Wait<W>>,
@@ -174,15 +179,26 @@ pub fn Roster.leave(edit self, ticket: Ticket) -> (W, Work<K>?) {
 
   Wait { waiter, attempt, deadline } = @waits.swap_remove(ticket) else never
   if deadline is some(time) { _ = @timers.remove((time, ticket)) }
-  edit tickets = @flights[attempt].tickets
-  tickets.swap_remove(ticket)
-  if not tickets.is_empty() { return (waiter, none) }
+  edit joined = @flights[attempt]
+  joined.remove(ticket)
+  if not joined.tickets.is_empty() { return (waiter, none) }
 
   flight = @flights.swap_remove(attempt) else never
 
   // If this work was invalidated, its key may have newer work by now.
   if @current.get(flight.key) == attempt { @current.swap_remove(flight.key) }
   (waiter, Work { attempt, key: flight.key })
+}
+
+// A set keeps its room, so one patient waiter could hold the memory of a whole crowd that has left.
+// Shrinking only once three quarters have gone keeps the average cost of a removal constant.
+fn Flight.remove(edit self, ticket: Ticket) {
+  @peak = max(@peak, @tickets.size)
+  @tickets.swap_remove(ticket)
+  if @tickets.size < @peak / 4 {
+    @tickets.shrink_to_fit()
+    @peak = @tickets.size
+  }
 }
 
 // Closes the key's current work to new requests.
