@@ -175,3 +175,60 @@ test "whatever fails, nobody gets a page that was purged before they asked"
     }
   })))
 }
+
+// Panics partway through a fetch, whenever the test has said that it should.
+type BuggyOrigin {}
+
+BuggyOrigin is Origin {
+  fn fetch(self, path: Str) -> Origin.fetch {
+    if tasks.sleep(500ms) is not :woke { return :canceled }
+    if Bugs.strikes() { panic("the origin's provider has a bug") }
+    if tasks.sleep(500ms) is :woke { :page(path) } else { :canceled }
+  }
+}
+
+shared port Bugs = BugPlan { strikes }
+
+// Says for each fetch in turn whether it panics. Those past the end don't.
+type BugPlan { plan: Deque<Bool> }
+
+fn BugPlan.new(plan: [Bool]) -> BugPlan {
+  var bugs = BugPlan { plan: Deque() }
+  for strikes in plan { bugs.plan.push_back(strikes) }
+  bugs
+}
+
+fn BugPlan.strikes(edit self) -> Bool { @plan.pop_front() else false }
+
+// A client that's stopped after a while, as a server's request is by a panic or a limit.
+fn get_until_stopped(path: Str, lifetime: Duration) {
+  _ = tasks.isolated(
+    () => tasks.all(
+      () => get(path, forever),
+      () => if tasks.sleep(lifetime) is :woke { panic("the client has a bug") },
+    )
+  ) catch tasks.StopReport(_) {}
+}
+
+test "a fetch that panics fails its clients, and the next client asks again"
+    with Bugs = BugPlan.new([true]), Origin = BuggyOrigin {} {
+  sim.allow_panics(1)
+
+  // Each client comes before the last one's patience has run out.
+  replies = serve(() => tasks.map_index(3, n => {
+    _ = tasks.sleep(n * 50s)
+    get("/a", 1m)
+  }))
+
+  expect replies == [:failed(Frozen.of(:no_answer)), :ok(Frozen.of("/a")), :ok(Frozen.of("/a"))]
+}
+
+test "a client that's stopped gives up its fetch, and leaves no reply behind" {
+  sim.allow_panics(1)
+  serve(() => {
+    get_until_stopped("/a", 10ms)
+    _ = tasks.sleep(5s)
+    expect Proxy.replies.is_empty()
+    expect Stops.stopped.map(stop => stop.0) == ["/a"]
+  })
+}
