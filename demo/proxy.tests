@@ -232,3 +232,33 @@ test "a client that's stopped gives up its fetch, and leaves no reply behind" {
     expect Stops.stopped.map(stop => stop.0) == ["/a"]
   })
 }
+
+type Beats = Int where 0 <= it <= 5
+
+// With a lifetime, a visitor is stopped once that's over.
+data Visitor { is_for_news: Bool, delay: Beats, lifetime: Beats? }
+
+test "whichever tasks are stopped, the other clients are answered, and nothing is left over" (
+  visitors: [Visitor; 5],
+  panics: [Bool; 5],
+) {
+  sim.set_max_delay(0ms)
+  sim.allow_panics(10)
+  with Bugs = BugPlan.new(panics), Origin = BuggyOrigin {} {
+    serve(() => {
+      _ = tasks.map(visitors, visitor => {
+        path = if visitor.is_for_news { "/news" } else { "/shop" }
+        _ = tasks.sleep(visitor.delay * 250ms)
+        if visitor.lifetime is some(beats) { return get_until_stopped(path, beats * 250ms) }
+
+        // No fetch takes over a second, so nobody has reason to wait for longer.
+        reply = get(path, 1100ms)
+        expect reply == :ok(Frozen.of(path))
+          or (panics.has(true) and reply == :failed(Frozen.of(:no_answer)))
+      })
+
+      expect Proxy.flights.waiter_count() == 0 and Proxy.flights.work_count() == 0
+      expect Proxy.replies.is_empty() and Proxy.wanted.is_empty()
+    })
+  }
+}
