@@ -28,3 +28,5 @@
   as abandoned, though it has finished.
 - A request whose deadline has already been reached gets a ticket, and times out in the same call.
   It neither starts nor joins any work.
+- In the demo, a fetch that panics fails its clients with `:no_answer`, and a client that's stopped
+  counts as having canceled.

@@ -61,6 +61,9 @@ fn main() {
   outcomes follow: a result's waiters by arrival, a cancellation, or the timeout of a request that
   came too late. Abandoned work is listed in the order that it lost its last waiter. Carry out
   `abandon` before `start`, since one call may do both for one key.
+- **Report every ending.** Complete work that panics or is stopped, as `:failed`. Otherwise new
+  requests keep joining it for as long as anyone is still waiting. Cancel a waiter that's stopped, too.
+  The demo does both with a `cleanup`.
 - **Identity.** Each request has a new `Ticket`, and each piece of work a new `Attempt`. They're
   plain numbers, as in `Int(attempt)` and `Attempt(7)`, so use them only with the coordinator that
   issued them.
@@ -106,7 +109,8 @@ Where the proofs stop:
 - That the claims say what the spec means. tests/model.tests compares every call with a slow model of it.
 - The demo's own code. Its tests check when clients are woken and fetches are stopped, and what's cached
   and purged. With several clients at once and under simulated faults, each gets one reply, and nobody
-  gets a page that was purged before they asked. Its panic for a missing reply is checked at run time.
+  gets a page that was purged before they asked. If a client or a fetch is stopped, the other clients
+  are still answered, and nothing is left over. Its panic for a missing reply is checked at run time.
 - That memory follows the most waiters at once, however crowds come and go, by tests/memory.tests.
 - A million waiters, by test/crowd.stet. It checks the counts and prints the times above, but sets no
   limit on time or memory.

@@ -22,12 +22,21 @@ pub fn get(path: Str, patience: Duration) -> Reply {
     :miss(ticket) => ticket
   }
 
+  waiting = Waiting { ticket }
+
   // Each client keeps its own timer, so nothing here has to call `tick`.
   _ = wake.wait_until(patience, () => Proxy.has_reply(ticket))
-  Proxy.collect(ticket)
+  reply = Proxy.collect(ticket)
+  waiting.cancel_cleanup()
+  reply
 }
 
 pub fn purge(path: Str) { Proxy.purge(path) }
+
+// A panic or a limit can stop a task at any wait, and the coordinator still has to hear of it.
+// Otherwise work would go on for nobody, or new clients would keep joining a fetch that's dead.
+unique type Waiting { ticket: Ticket } cleanup Proxy.forget(ticket)
+unique type Fetching { work: Work<Text> } cleanup Proxy.complete(work, :failed(:no_answer))
 
 const work_started = Notify.new()
 const work_abandoned = Notify.new()
@@ -35,6 +44,7 @@ const work_abandoned = Notify.new()
 fn next_fetch() -> tasks.Next<Work<Text>> { work_started.wait_for_item(() => Proxy.take_work()) }
 
 fn fetch(work: Work<Text>) {
+  fetching = Fetching { work }
   answer = tasks.cancel_when(
     () => Origin.fetch(work.key),
     () => {
@@ -48,9 +58,20 @@ fn fetch(work: Work<Text>) {
     :down => :failed(:down)
     :timed_out | :canceled | :malformed | :cut_short(_) => :failed(:no_answer)
   })
+
+  fetching.cancel_cleanup()
 }
 
-pub shared port Proxy = State { look_up, has_reply, collect, purge, take_work, is_wanted, complete }
+pub shared port Proxy = State {
+  look_up,
+  has_reply,
+  collect,
+  forget,
+  purge,
+  take_work,
+  is_wanted,
+  complete,
+}
 
 pub type Lookup = hit(Frozen<Text>) | miss(Ticket)
 
@@ -96,6 +117,12 @@ fn State.has_reply(self, ticket: Ticket) -> Bool { @replies.has(ticket) }
 fn State.collect(edit self, ticket: Ticket) -> Reply {
   @carry_out(@flights.cancel(ticket, Clock.monotonic()))
   @replies.swap_remove(ticket) else panic("every waiter gets an outcome")
+}
+
+// Unlike `collect`, this is safe to repeat, as a cleanup has to be.
+fn State.forget(edit self, ticket: Ticket) {
+  @carry_out(@flights.cancel(ticket, Clock.monotonic()))
+  @replies.swap_remove(ticket)
 }
 
 fn State.purge(edit self, path: Str) {
