@@ -262,3 +262,11 @@ test "whichever tasks are stopped, the other clients are answered, and nothing i
     })
   }
 }
+
+test "a fetch isn't woken when other fetches are abandoned" {
+  sim.set_max_delay(0ms)
+  _ = serve(() => tasks.map_index(100, n => get("/{n}", (n + 1) * 1ms)))
+
+  // Each one looks when it begins, and again when it's abandoned.
+  expect Proxy.is_wanted.calls.size <= 200
+}
