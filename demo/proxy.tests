@@ -1,3 +1,4 @@
+import runtime
 import sim
 
 // Answers with the path, after a second. It notes each fetch that's stopped before then, and when.
@@ -269,4 +270,32 @@ test "a fetch isn't woken when other fetches are abandoned" {
 
   // Each one looks when it begins, and again when it's abandoned.
   expect Proxy.is_wanted.calls.size <= 200
+}
+
+type Departure = is_answered | times_out | is_canceled
+
+data Habits { clients_per_page: Int where 1 <= it <= 5, departures: [Departure; 3], purges: Bool }
+
+fn waits_so_far() -> Int { runtime.read(:turns) else panic("the runtime counts waits") }
+
+// Returns how many times any task waited, while this many clients came and went.
+fn waits_for(clients: Int, habits: Habits) -> Int {
+  before = waits_so_far()
+  _ = serve(() => tasks.map_index(clients, n => {
+    path = "/{clients}/{n / habits.clients_per_page}"
+    _ = tasks.sleep(n * 1ms)
+    if habits.purges { purge(path) }
+    match habits.departures[n % 3] {
+      :is_answered => get(path, 5s)
+      :times_out => get(path, 500ms)
+      :is_canceled => tasks.cancel_when(() => get(path, 5s), () => { _ = tasks.sleep(500ms) })
+    }
+  }))
+
+  waits_so_far() - before
+}
+
+test "however clients share pages and leave, wakes grow no faster than clients" (habits: Habits) {
+  sim.set_max_delay(0ms)
+  expect waits_for(240, habits) <= 4 * waits_for(60, habits)
 }
