@@ -110,7 +110,8 @@ Where the proofs stop:
 - The demo's own code. Its tests check when clients are woken and fetches are stopped, and what's cached
   and purged. With several clients at once and under simulated faults, each gets one reply, and nobody
   gets a page that was purged before they asked. If a client or a fetch is stopped, the other clients
-  are still answered, and nothing is left over. Its panic for a missing reply is checked at run time.
+  are still answered, and nothing is left over. Wakes grow no faster than clients. Its panics, for a
+  missing reply and for abandoned work that it doesn't know of, are checked at run time.
 - That memory follows the most waiters at once, however crowds come and go, by tests/memory.tests.
 - A million waiters, by test/crowd.stet. It checks the counts and prints the times above, but sets no
   limit on time or memory.

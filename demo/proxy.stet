@@ -12,7 +12,7 @@ pub type Reply = Outcome<Text, FetchError>
 
 // Runs `clients`, which may call `get` and `purge` from any number of tasks.
 pub fn serve<T: Owned>(clients: fn() -> T) -> T {
-  tasks.cancel_when(clients, () => tasks.workers(next_fetch, work => fetch(work)))
+  tasks.cancel_when(clients, () => tasks.workers(next_fetch, job => fetch(job.work, job.abandoned)))
 }
 
 pub fn get(path: Str, patience: Duration) -> Reply {
@@ -39,16 +39,15 @@ unique type Waiting { ticket: Ticket } cleanup Proxy.forget(ticket)
 unique type Fetching { work: Work<Text> } cleanup Proxy.complete(work, :failed(:no_answer))
 
 const work_started = Notify.new()
-const work_abandoned = Notify.new()
 
-fn next_fetch() -> tasks.Next<Work<Text>> { work_started.wait_for_item(() => Proxy.take_work()) }
+fn next_fetch() -> tasks.Next<Job> { work_started.wait_for_item(() => Proxy.take_work()) }
 
-fn fetch(work: Work<Text>) {
+fn fetch(work: Work<Text>, abandoned: Notify) {
   fetching = Fetching { work }
   answer = tasks.cancel_when(
     () => Origin.fetch(work.key),
     () => {
-      _ = work_abandoned.wait_until(test: () => not Proxy.is_wanted(work.attempt))
+      _ = abandoned.wait_until(test: () => not Proxy.is_wanted(work.attempt))
     },
   )
 
@@ -75,12 +74,15 @@ pub shared port Proxy = State {
 
 pub type Lookup = hit(Frozen<Text>) | miss(Ticket)
 
+// Each fetch has its own Notify, so that abandoning one doesn't wake all the others.
+pub data Job { work: Work<Text>, abandoned: Notify }
+
 // A waiter is the Notify that wakes its client.
 pub type State {
   flights: Coordinator<Text, Notify, Text, FetchError> = Coordinator.new(),
   cache: Map<Text, Frozen<Text>> = Map(),
-  unstarted: Deque<Work<Text>> = Deque(),
-  wanted: Set<Attempt> = Set(),
+  unstarted: Deque<Job> = Deque(),
+  wanted: Map<Attempt, Notify> = Map(),
   replies: Map<Ticket, Reply> = Map(),
 }
 
@@ -88,13 +90,14 @@ pub fn State.new() -> State { State {} }
 
 fn State.carry_out(edit self, take actions: Actions<Text, Notify, Text, FetchError>) {
   for work in actions.abandon {
-    @wanted.swap_remove(work.attempt)
-    work_abandoned.wake_all()
+    abandoned = @wanted.swap_remove(work.attempt) else panic("only started work is abandoned")
+    abandoned.wake_all()
   }
 
   for work in actions.start {
-    @wanted.add(work.attempt)
-    @unstarted.push_back(work)
+    abandoned = Notify.new()
+    @wanted[work.attempt] = abandoned
+    @unstarted.push_back(Job { work, abandoned })
     work_started.wake_all()
   }
 
@@ -130,7 +133,7 @@ fn State.purge(edit self, path: Str) {
   @carry_out(@flights.invalidate(path, Clock.monotonic()))
 }
 
-fn State.take_work(edit self) -> Work<Text>? { @unstarted.pop_front() }
+fn State.take_work(edit self) -> Job? { @unstarted.pop_front() }
 
 fn State.is_wanted(self, attempt: Attempt) -> Bool { @wanted.has(attempt) }
 
@@ -140,6 +143,7 @@ fn State.complete(edit self, work: Work<Text>, take completion: Completion<Text,
     @cache[work.key] = Frozen.of(page)
   }
 
-  @wanted.swap_remove(work.attempt)
+  // If its last waiter has just run out of time, this call lists the work as abandoned.
   @carry_out(@flights.complete(work.attempt, completion, Clock.monotonic()))
+  @wanted.swap_remove(work.attempt)
 }
