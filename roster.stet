@@ -59,6 +59,7 @@ pub type Roster<K: Key + Copy + Owned, W: Owned> {
 pub fn Roster.new() -> Roster<K, W> {
   claim every ticket: Ticket { result.wait_of(ticket) is none }
   claim every attempt: Attempt { result.key_of(attempt) is none }
+  claim result.next_ticket == Ticket(0) and result.next_attempt == Attempt(0)
 
   Roster {
     waits: Map(),
@@ -205,7 +206,13 @@ fn Flight.remove(edit self, ticket: Ticket) {
 pub fn Roster.invalidate(edit self, key: K) { @current.swap_remove(key) }
 
 // Starting over would revive old tickets and attempts. At a billion a second, this lasts 292 years.
-fn successor(number: Int) -> Int { number.checked_add(1) else panic("2^63 requests were made") }
+fn successor(number: Int) -> Int {
+  claim before numbers_ran_out() { number == Int.max_value() }
+
+  number.checked_add(1) else numbers_ran_out()
+}
+
+fn numbers_ran_out() -> never { panic("2^63 requests were made") }
 
 // The claims are written in terms of these definitions, which are never compiled.
 

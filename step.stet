@@ -33,7 +33,7 @@ pub fn Coordinator.step(
   claim terminates
 
   // Only a counter can run out: at 2^63 requests, or at 2^48 deadlines outstanding at once.
-  claim never panics except [roster.successor, sorted.SortedMap.count_one_more]
+  claim never panics except [roster.numbers_ran_out, sorted.SortedMap.count_one_more]
 
   // Each request gets a ticket that's new.
   claim (result.ticket is not none) == (reported is :request(_, _, _))
