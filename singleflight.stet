@@ -190,6 +190,7 @@ pub fn Coordinator.invalidate(edit self, key: K, now: MonotonicTime) -> Actions<
 // Reports the time, and nothing else. The waiters whose deadlines have been reached time out,
 // earliest first.
 pub fn Coordinator.tick(edit self, now: MonotonicTime) -> Actions<K, W, R, F> {
+  claim terminates
   claim only_time_passed(old self, self, result, now)
   claim every attempt: Attempt { @is_running(attempt) == (old self).is_wanted(attempt, now) } by {
     roster.work_is_wanted(@roster, attempt)
