@@ -67,8 +67,9 @@ fn main() {
 - **Identity.** Each request has a new `Ticket`, and each piece of work a new `Attempt`. They're
   plain numbers, as in `Int(attempt)` and `Attempt(7)`, so use them only with the coordinator that
   issued them.
-- **Your types.** A waiter can be anything that you own, such as a connection, and is handed back
-  with its outcome. A result or a failure is shared in a `Frozen`, and is never copied.
+- **Your types.** A waiter can be a value that you own, such as a connection, and is handed back with
+  its outcome. Its type can't be `must finish`. A result or a failure is shared in a `Frozen`, and is
+  never copied. So it can't have a `cleanup`: to share such a value, keep it yourself and pass its id.
 - **Cost.** Deadlines are kept in a sorted map, and memory follows the most waiters that were ever
   outstanding at once. A waiter costs about 0.2 µs in all with a thousand outstanding, and 1 to 2 µs
   and up to 350 bytes with a million.
@@ -105,7 +106,7 @@ Where the proofs stop:
 - They rely on the claims of Stet's own maps, sets and lists.
 
 ## What's only tested
-- Other types, such as waiters that can't be copied.
+- Other types, such as waiters that can't be copied or that have a cleanup.
 - That the claims say what the spec means. tests/model.tests compares every call with a slow model of it.
 - The demo's own code. Its tests check when clients are woken and fetches are stopped, and what's cached
   and purged. With several clients at once and under simulated faults, each gets one reply, and nobody

@@ -232,3 +232,33 @@ test "waiters and results needn't be copyable" {
   actions = flights.complete(Attempt(0), :ok(Connection { port_number: 443 }), at(0))
   expect actions.deliver.map(each => each.waiter.port_number) == [80]
 }
+
+port Sockets {
+  close(number: Int)
+}
+
+unique type Socket { number: Int } cleanup Sockets.close(number)
+
+type FakeSockets { closed: List<Int> = [] }
+
+FakeSockets is Sockets {
+  fn close(edit self, number: Int) { @closed.push(number) }
+}
+
+test "a waiter with a cleanup is handed back open, however its wait ends"
+    with Sockets = FakeSockets {} {
+  var flights = Coordinator<Int, Socket, Int, Text>.new()
+  (canceled, _) = flights.request(1, Socket { number: 1 }, none, at(0))
+  _ = flights.request(1, Socket { number: 2 }, at(5), at(0))
+  _ = flights.request(1, Socket { number: 3 }, none, at(0))
+  endings = [
+    flights.cancel(canceled, at(0)),
+    flights.tick(at(5)),
+    flights.complete(Attempt(0), :ok(7), at(5)),
+    flights.request(1, Socket { number: 4 }, at(5), at(5)).1,
+  ]
+
+  expect Sockets.closed == []
+  _ = take endings
+  expect Sockets.closed == [1, 2, 3, 4]
+}
