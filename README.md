@@ -60,7 +60,8 @@ fn main() {
   your calls. Those timeouts are listed first, by deadline and then by arrival. The event's own
   outcomes follow: a result's waiters by arrival, a cancellation, or the timeout of a request that
   came too late. Abandoned work is listed in the order that it lost its last waiter. Carry out
-  `abandon` before `start`, since one call may do both for one key.
+  `abandon` before `start`, since one call may do both for one key. A `complete` lists its own work
+  as abandoned if all of its waiters are out of time by then.
 - **Report every ending.** Complete work that panics or is stopped, as `:failed`. Otherwise new
   requests keep joining it for as long as anyone is still waiting. Cancel a waiter that's stopped, too.
   The demo does both with a `cleanup`.

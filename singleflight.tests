@@ -262,3 +262,10 @@ test "a waiter with a cleanup is handed back open, however its wait ends"
   _ = take endings
   expect Sockets.closed == [1, 2, 3, 4]
 }
+
+test "a result that comes too late for its last waiter is dropped, and its work is abandoned" {
+  var flights = Flights.new()
+  _ = flights.request("a", "ann", at(5), at(0))
+  expect described(flights.complete(Attempt(0), :ok(7), at(each(5, 6))))
+    == ["abandon a #0", "ann times out"]
+}
