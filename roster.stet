@@ -1,5 +1,5 @@
-// Keeps track of who is waiting for which work, and until when. singleflight.stet decides when a
-// wait ends, and how.
+// Keeps track of who is waiting for which work, until when, and which work is next in the queue.
+// singleflight.stet decides when work starts, and when and how a wait ends.
 
 import sorted { SortedMap }
 
@@ -14,10 +14,11 @@ pub data Work<K: Owned> { attempt: Attempt, key: K }
 
 pub data Wait<W: Owned> { waiter: W, attempt: Attempt, deadline: MonotonicTime? }
 
-// Work that's under way, and the requests that are waiting for it.
+// Work that's under way or queued, and the requests that are waiting for it.
 type Flight<K: Owned> {
   key: K,
   tickets: Set<Ticket>,
+  is_queued: Bool,
   // The most tickets that a leaving waiter has found, since the set last gave back its spare room.
   peak: Size = 0,
 }
@@ -26,16 +27,19 @@ pub type Roster<K: Key + Copy + Owned, W: Owned> {
   waits: Map<Ticket, Wait<W>>,
   flights: Map<Attempt, Flight<K>>,
   // Each key's work that's open to new requests. Invalidated work isn't here.
-  current: Map<K, Attempt>,
+  open: Map<K, Attempt>,
   // The waits that have deadlines, earliest first. Those that tie are in order of arrival.
   timers: SortedMap<(MonotonicTime, Ticket), ()>,
+  // The queued work, in the order that it will start.
+  queue: SortedMap<Attempt, ()>,
+  pub readonly queued_count: Size,
   pub readonly next_ticket: Ticket,
   pub readonly next_attempt: Attempt,
 }
   // The numbers that come next aren't in use.
   claim every ticket, _ in @waits { ticket < @next_ticket }
   claim every attempt, _ in @flights { attempt < @next_attempt }
-  // Each waiter's work is under way, and all work that's under way has a waiter.
+  // Each waiter's work is here, and all work that's here has a waiter.
   claim every ticket, wait in @waits {
     @flights.get(wait.attempt) is some(flight) and flight.tickets.has(ticket)
   }
@@ -43,10 +47,8 @@ pub type Roster<K: Key + Copy + Owned, W: Owned> {
   claim every attempt, flight in @flights {
     every ticket in flight.tickets { @waits.get(ticket) is some(wait) and wait.attempt == attempt }
   }
-  // A key's current work is under way, and is for that key.
-  claim every key, attempt in @current {
-    @flights.get(attempt) is some(flight) and flight.key == key
-  }
+  // A key's open work is here, and is for that key.
+  claim every key, attempt in @open { @flights.get(attempt) is some(flight) and flight.key == key }
   // The timers are exactly the waiters' deadlines.
   claim @timers.is_valid()
   claim every ticket, wait in @waits {
@@ -64,8 +66,10 @@ pub fn Roster.new() -> Roster<K, W> {
   Roster {
     waits: Map(),
     flights: Map(),
-    current: Map(),
+    open: Map(),
     timers: SortedMap.new(),
+    queue: SortedMap.new(),
+    queued_count: 0,
     next_ticket: Ticket(0),
     next_attempt: Attempt(0),
   }
@@ -73,7 +77,7 @@ pub fn Roster.new() -> Roster<K, W> {
 
 pub fn Roster.waiter_count(self) -> Size { @waits.size }
 
-pub fn Roster.work_count(self) -> Size { @flights.size }
+pub fn Roster.work_count(self) -> Size { @flights.size - @queued_count }
 
 pub fn Roster.is_waiting(self, ticket: Ticket) -> Bool {
   claim result == (@wait_of(ticket) is not none)
@@ -81,7 +85,10 @@ pub fn Roster.is_waiting(self, ticket: Ticket) -> Bool {
   @waits.has(ticket)
 }
 
-pub fn Roster.current_attempt(self, key: K) -> Attempt? { @current.get(key) }
+pub fn Roster.is_queued(self, attempt: Attempt) -> Bool { @flights.get(attempt)?.is_queued == true }
+
+// Returns the work that a request for this key would join, which may be queued.
+pub fn Roster.open_work(self, key: K) -> Attempt? { @open.get(key) }
 
 // Returns the requests that are waiting for an attempt, in the order that they arrived.
 pub fn Roster.tickets_of(self, attempt: Attempt) -> List<Ticket> {
@@ -115,15 +122,17 @@ pub fn Roster.issue_ticket(edit self) -> Ticket {
   ticket
 }
 
-// Adds a waiter to the key's current work. If there was none, it returns the new work too.
+// Adds a waiter to the key's open work. If there was none, the new work is queued, unless it may
+// start, and then it's returned too.
 pub fn Roster.join(
   edit self,
   key: K,
   take waiter: W,
   deadline: MonotonicTime?,
+  may_start: Bool,
 ) -> (Ticket, Work<K>?) {
-  spec joins = (old self).current_attempt(key) else old @next_attempt
-  spec is_new = (old self).current_attempt(key) is none
+  spec joins = (old self).open_work(key) else old @next_attempt
+  spec is_new = (old self).open_work(key) is none
 
   claim result.0 == old @next_ticket and Int(@next_ticket) == Int(old @next_ticket) + 1
   claim result.1 == if is_new { some(Work { attempt: joins, key }) } else { none }
@@ -138,26 +147,41 @@ pub fn Roster.join(
   }
 
   claim every other: K {
-    @current_attempt(other)
-      == if other == key { some(joins) } else { (old self).current_attempt(other) }
+    @open_work(other) == if other == key { some(joins) } else { (old self).open_work(other) }
   }
 
   ticket = @issue_ticket()
-  joined = @current.get(key)
+  joined = @open.get(key)
   attempt = joined else @next_attempt
   if joined is none {
     @next_attempt = Attempt(successor(Int(attempt)))
-    @current[key] = attempt
-    @flights[attempt] = Flight { key, tickets: Set() }
+    @open[key] = attempt
+    @flights[attempt] = Flight { key, tickets: Set(), is_queued: not may_start }
+    if not may_start {
+      @queued_count += 1
+      _ = @queue.put(attempt, ())
+    }
   }
 
   @flights[attempt].tickets.add(ticket)
   @waits[ticket] = Wait { waiter, attempt, deadline }
   if deadline is some(time) { _ = @timers.put((time, ticket), ()) }
-  (ticket, if joined is none { Work { attempt, key } } else { none })
+  (ticket, if joined is none and may_start { Work { attempt, key } } else { none })
 }
 
-// Removes a waiter and returns it. If it was the last, its work is removed and returned too.
+// Starts the work that's first in the queue, and returns it.
+pub fn Roster.start_next(edit self) -> Work<K> {
+  proved require @queued_count > 0
+
+  attempt = @queue.pop_first()?.key else never
+  edit flight = @flights[attempt]
+  flight.is_queued = false
+  @queued_count -= 1
+  Work { attempt, key: flight.key }
+}
+
+// Removes a waiter and returns it. If it was the last, its work is removed, and is returned too if
+// it had started.
 pub fn Roster.leave(edit self, ticket: Ticket) -> (W, Work<K>?) {
   proved require @is_waiting(ticket)
   claim (old self).wait_of(ticket) is some(wait) and identical(result.0, wait.waiter)
@@ -187,8 +211,12 @@ pub fn Roster.leave(edit self, ticket: Ticket) -> (W, Work<K>?) {
   flight = @flights.swap_remove(attempt) else never
 
   // If this work was invalidated, its key may have newer work by now.
-  if @current.get(flight.key) == attempt { @current.swap_remove(flight.key) }
-  (waiter, Work { attempt, key: flight.key })
+  if @open.get(flight.key) == attempt { @open.swap_remove(flight.key) }
+  if not flight.is_queued { return (waiter, Work { attempt, key: flight.key }) }
+
+  _ = @queue.remove(attempt)
+  @queued_count -= 1
+  (waiter, none)
 }
 
 // A set keeps its room, so one patient waiter could hold the memory of a whole crowd that has left.
@@ -202,8 +230,10 @@ fn Flight.remove(edit self, ticket: Ticket) {
   }
 }
 
-// Closes the key's current work to new requests.
-pub fn Roster.invalidate(edit self, key: K) { @current.swap_remove(key) }
+// Closes the key's work to new requests, if it has started. Queued work has read nothing stale.
+pub fn Roster.invalidate(edit self, key: K) {
+  if @open.get(key) is some(attempt) and not @is_queued(attempt) { @open.swap_remove(key) }
+}
 
 // Starting over would revive old tickets and attempts. At a billion a second, this lasts 292 years.
 fn successor(number: Int) -> Int {
@@ -236,8 +266,8 @@ pub spec fn Roster.has_only_shrunk_since(self, before: Roster<K, W>) -> Bool {
       @key_of(attempt) is none or @key_of(attempt) == before.key_of(attempt)
     })
     and every key: K {
-      @current_attempt(key)
-        == if before.current_attempt(key) is some(attempt) and @key_of(attempt) is not none {
+      @open_work(key)
+        == if before.open_work(key) is some(attempt) and @key_of(attempt) is not none {
           some(attempt)
         } else {
           none

@@ -6,7 +6,8 @@
 //
 // Each call that reports an event is also given the time, and begins by timing out the waiters
 // whose deadlines have been reached. So a late timer changes nobody's outcome, and a deadline wins
-// a tie with any other event. Otherwise events count in the order that they're reported.
+// a tie with any other event. Otherwise events count in the order that they're reported. A call
+// ends by starting queued work in the places that are free.
 
 pub module
 
@@ -40,13 +41,34 @@ pub data Actions<K: Owned, W: Owned, R: Owned, F: Owned> {
   deliver: List<Delivery<W, R, F>> = [],
 }
 
+// The most pieces of work that may be under way at once.
+pub type Limits { pub readonly work: Int } where work >= 1
+
+pub type LimitError = work_below_one
+
+LimitError is Shown {
+  fn text(self) -> Text { "the work limit must be 1 or more" }
+}
+
+pub fn Limits.new(work: Int) -> Limits fails LimitError {
+  if work < 1 { fail :work_below_one }
+  Limits { work }
+}
+
 // K is a key, W a waiter, R the work's result and F its failure.
-pub type Coordinator<K: Key + Copy + Owned, W: Owned, R: Owned, F: Owned> { roster: Roster<K, W> }
+pub type Coordinator<K: Key + Copy + Owned, W: Owned, R: Owned, F: Owned> {
+  roster: Roster<K, W>,
+  limits: Limits?,
+}
 
-pub fn Coordinator.new() -> Coordinator<K, W, R, F> { Coordinator { roster: Roster.new() } }
+// Without limits, all work starts as soon as it's asked for.
+pub fn Coordinator.new(limits: Limits? = none) -> Coordinator<K, W, R, F> {
+  Coordinator { roster: Roster.new(), limits }
+}
 
-// Adds a waiter to the key's work, which is started if need be. With no deadline, it waits as long
-// as the work takes. If its deadline has been reached already, it times out and starts nothing.
+// Adds a waiter to the key's work, which is started or queued if need be. With no deadline, it
+// waits as long as the work takes. If its deadline has been reached already, it times out and adds
+// no work.
 pub fn Coordinator.request(
   edit self,
   key: K,
@@ -54,20 +76,23 @@ pub fn Coordinator.request(
   deadline: MonotonicTime?,
   now: MonotonicTime,
 ) -> (Ticket, Actions<K, W, R, F>) {
-  var actions = @tick(now)
+  var actions = @time_out(now)
   if deadline is some(time) and time <= now {
     ticket = @roster.issue_ticket()
     actions.deliver.push(Delivery { ticket, waiter, outcome: :timed_out })
+    actions.start = @fill_places()
     return (ticket, actions)
   }
 
-  (ticket, new_work) = @roster.join(key, waiter, deadline)
-  if new_work is some(work) { actions.start.push(work) }
+  // New work only skips the queue if there's nothing in it to compete with.
+  may_start = @roster.queued_count == 0 and @has_free_place()
+  (ticket, started) = @roster.join(key, waiter, deadline, may_start)
+  actions.start = if started is some(work) { [work] } else { @fill_places() }
   (ticket, actions)
 }
 
 // Gives the result or the failure to all who are waiting for this attempt. An attempt that has
-// already ended is ignored.
+// already ended, or hasn't started, is ignored.
 pub fn Coordinator.complete(
   edit self,
   attempt: Attempt,
@@ -108,7 +133,9 @@ pub fn Coordinator.complete(
   // A repeated completion, or one from abandoned work, does no more than a tick.
   claim if not before.is_running(attempt) { only_time_passed(before, self, result, now) }
 
-  var actions = @tick(now)
+  if @roster.is_queued(attempt) { return @tick(now) }
+
+  var actions = @time_out(now)
   spec on_time = @roster
   spec timeouts = actions
   outcome = shared_outcome(completion)
@@ -142,6 +169,7 @@ pub fn Coordinator.complete(
     actions.deliver.push(Delivery { ticket, waiter, outcome })
   }
 
+  actions.start = @fill_places()
   actions
 }
 
@@ -167,7 +195,7 @@ pub fn Coordinator.cancel(edit self, ticket: Ticket, now: MonotonicTime) -> Acti
   claim before.is_in_order(result.deliver, now)
   claim before.abandons_in_order(result.abandon, now)
 
-  var actions = @tick(now)
+  var actions = @time_out(now)
   if @roster.is_waiting(ticket) {
     // All that's listed so far came of deadlines, and this waiter still had time.
     prove every delivery in actions.deliver { before.is_overdue(delivery.ticket, now) }
@@ -176,20 +204,29 @@ pub fn Coordinator.cancel(edit self, ticket: Ticket, now: MonotonicTime) -> Acti
     @give_up(ticket, :canceled, edit actions)
   }
 
+  actions.start = @fill_places()
   actions
 }
 
 // Makes the next request for this key start afresh. Those who are already waiting stay with their
-// work, and get its result.
+// work, and get its result. Work that's still queued isn't affected.
 pub fn Coordinator.invalidate(edit self, key: K, now: MonotonicTime) -> Actions<K, W, R, F> {
-  actions = @tick(now)
+  var actions = @time_out(now)
   @roster.invalidate(key)
+  actions.start = @fill_places()
   actions
 }
 
 // Reports the time, and nothing else. The waiters whose deadlines have been reached time out,
-// earliest first.
+// earliest first, and queued work starts in any places that this frees.
 pub fn Coordinator.tick(edit self, now: MonotonicTime) -> Actions<K, W, R, F> {
+  var actions = @time_out(now)
+  actions.start = @fill_places()
+  actions
+}
+
+// Every report begins with this.
+fn Coordinator.time_out(edit self, now: MonotonicTime) -> Actions<K, W, R, F> {
   claim terminates
   claim only_time_passed(old self, self, result, now)
   claim every attempt: Attempt { @is_running(attempt) == (old self).is_wanted(attempt, now) } by {
@@ -232,6 +269,23 @@ pub fn Coordinator.tick(edit self, now: MonotonicTime) -> Actions<K, W, R, F> {
   actions
 }
 
+// Every report ends with this, so that its own event has a say in what starts.
+fn Coordinator.fill_places(edit self) -> List<Work<K>> {
+  var started = List<Work<K>>()
+  while @roster.queued_count > 0 and @has_free_place() {
+    decreases @roster.queued_count
+
+    started.push(@roster.start_next())
+  }
+
+  started
+}
+
+fn Coordinator.has_free_place(self) -> Bool {
+  limits = @limits else return true
+  @roster.work_count() < limits.work
+}
+
 // Says when to call `tick`, if nothing else happens first. Any call may change it.
 pub fn Coordinator.next_deadline(self) -> MonotonicTime? {
   claim never panics
@@ -252,7 +306,8 @@ pub fn Coordinator.current_attempt(self, key: K) -> Attempt? {
     @key_of(attempt) == key and any ticket: Ticket { @wait_of(ticket)?.attempt == attempt }
   }
 
-  @roster.current_attempt(key)
+  attempt = try @roster.open_work(key)
+  if @roster.is_queued(attempt) { none } else { attempt }
 }
 
 pub fn Coordinator.is_waiting(self, ticket: Ticket) -> Bool { @roster.is_waiting(ticket) }
@@ -279,7 +334,11 @@ pub fn Coordinator.work_count(self) -> Size {
   @roster.work_count()
 }
 
-// Ends a wait before its work has finished, and abandons the work if nobody else wants it.
+// The number of pieces of work that are waiting for a place.
+pub fn Coordinator.queued_count(self) -> Size { @roster.queued_count }
+
+// Ends a wait before its work has finished. If nobody else wants the work, it's abandoned, or just
+// dropped if it hadn't started.
 fn Coordinator.give_up(
   edit self,
   ticket: Ticket,

@@ -269,3 +269,103 @@ test "a result that comes too late for its last waiter is dropped, and its work 
   expect described(flights.complete(Attempt(0), :ok(7), at(each(5, 6))))
     == ["abandon a #0", "ann times out"]
 }
+
+fn ask(
+  edit flights: Flights,
+  key: Text,
+  waiter: Text,
+  deadline: MonotonicTime? = none,
+) -> List<Text> {
+  described(flights.request(key, waiter, deadline, at(0)).1)
+}
+
+// The work that's under way, the work that's queued, and the waiters.
+fn counts(flights: Flights) -> (Int, Int, Int) {
+  (flights.work_count(), flights.queued_count(), flights.waiter_count())
+}
+
+test "a work limit below 1 is rejected" {
+  expect Limits(work: each(0, -1, Int.min_value())) fails :work_below_one
+}
+
+test "work beyond the limit is queued, and starts in the call that frees a place" {
+  var flights = Flights.new(Limits(work: 2))
+  expect ask(edit flights, "a", "ann") == ["start a #0"]
+  expect ask(edit flights, "b", "bo") == ["start b #1"]
+  for (key, waiter) in [("c", "cy"), ("d", "di"), ("c", "ed")] {
+    expect ask(edit flights, key, waiter) == []
+  }
+
+  expect counts(flights) == (2, 2, 5) and flights.current_attempt("c") is none
+  expect described(flights.complete(Attempt(1), :ok(7), at(0))) == ["start c #2", "bo gets 7"]
+  expect described(flights.complete(Attempt(1), :ok(7), at(0))) == []
+  expect described(flights.complete(Attempt(2), :failed("down"), at(0)))
+    == ["start d #3", "cy fails: down", "ed fails: down"]
+}
+
+test "queued work keeps its turn when its first waiter leaves" {
+  var flights = Flights.new(Limits(work: 1))
+  _ = ask(edit flights, "a", "ann")
+  (bo, _) = flights.request("b", "bo", none, at(0))
+  _ = ask(edit flights, "c", "cy")
+  _ = ask(edit flights, "b", "di")
+  expect described(flights.cancel(bo, at(0))) == ["bo is canceled"]
+  expect described(flights.complete(Attempt(0), :ok(7), at(0))) == ["start b #1", "ann gets 7"]
+}
+
+test "queued work whose last waiter times out is dropped, and loses its turn" {
+  var flights = Flights.new(Limits(work: 1))
+  _ = ask(edit flights, "a", "ann")
+  _ = ask(edit flights, "b", "bo", at(5))
+  _ = ask(edit flights, "c", "cy")
+  expect flights.next_deadline() == at(5)
+  expect described(flights.request("b", "di", none, at(5)).1) == ["bo times out"]
+  expect described(flights.complete(Attempt(0), :ok(7), at(5))) == ["start c #2", "ann gets 7"]
+}
+
+test "a completion for queued work is ignored, even if that call starts it" {
+  var flights = Flights.new(Limits(work: 1))
+  _ = ask(edit flights, "a", "ann", at(10))
+  _ = ask(edit flights, "b", "bo")
+  expect described(flights.complete(Attempt(1), :ok(7), at(0))) == []
+  expect described(flights.complete(Attempt(1), :ok(7), at(10)))
+    == ["abandon a #0", "start b #1", "ann times out"]
+
+  expect described(flights.complete(Attempt(1), :ok(8), at(10))) == ["bo gets 8"]
+}
+
+test "invalidated work holds its place, and queued work isn't invalidated" {
+  var flights = Flights.new(Limits(work: 1))
+  expect ask(edit flights, "a", "ann") == ["start a #0"]
+  for waiter in ["bo", "cy"] {
+    expect described(flights.invalidate("a", at(0))) == []
+    expect ask(edit flights, "a", waiter) == [] and flights.queued_count() == 1
+  }
+
+  expect described(flights.complete(Attempt(0), :ok(7), at(0))) == ["start a #1", "ann gets 7"]
+  expect flights.current_attempt("a") == Attempt(1)
+  expect described(flights.complete(Attempt(1), :ok(8), at(0))) == ["bo gets 8", "cy gets 8"]
+}
+
+test "a call handles its event before it fills the place that a timeout freed" {
+  var flights = Flights.new(Limits(work: 1))
+  _ = ask(edit flights, "a", "ann", at(10))
+  (bo, _) = flights.request("b", "bo", none, at(0))
+  if each(true, false) {
+    expect described(flights.cancel(bo, at(10)))
+      == ["abandon a #0", "ann times out", "bo is canceled"]
+  } else {
+    expect described(flights.invalidate("b", at(10)))
+      == ["abandon a #0", "start b #1", "ann times out"]
+
+    expect flights.current_attempt("b") == Attempt(1)
+  }
+}
+
+test "a request that's already out of time still fills the place that a timeout freed" {
+  var flights = Flights.new(Limits(work: 1))
+  _ = ask(edit flights, "a", "ann", at(10))
+  _ = ask(edit flights, "b", "bo")
+  expect described(flights.request("c", "cy", at(10), at(10)).1)
+    == ["abandon a #0", "start b #1", "ann times out", "cy times out"]
+}

@@ -1,16 +1,18 @@
-// Compares the package with a slow model that's written from SPEC.md. The model keeps every request
-// and attempt for good, in plain lists, and searches them for each answer.
+// Compares the package with a slow model that's written from SPEC.md and NOTES.md. The model keeps
+// every request and attempt for good, in plain lists, and searches them for each answer.
 import random
-import singleflight { Actions, Attempt, Coordinator, Delivery, Event, Outcome, Ticket, Work }
+import singleflight {
+  Actions, Attempt, Coordinator, Delivery, Event, Limits, Outcome, Ticket, Work,
+}
 
 // With only three keys, requests often meet.
 type Page = home | news | shop
 
 type Request { attempt: Int?, deadline: MonotonicTime?, waiter: Int, is_answered: Bool = false }
-type Job { page: Page, is_invalidated: Bool = false }
+type Job { page: Page, has_started: Bool = false, is_invalidated: Bool = false }
 
 // A ticket is a position in requests, and an attempt is one in jobs.
-type Model { requests: List<Request> = [], jobs: List<Job> = [] }
+type Model { work_limit: Int?, requests: List<Request> = [], jobs: List<Job> = [] }
 
 type Report = Event<Page, Int, Int, Text>
 type Todo = Actions<Page, Int, Int, Text>
@@ -19,14 +21,18 @@ fn Model.waiting(self) -> List<Int> {
   List.filled_by(@requests.size, n => n).filter(n => not @requests[n].is_answered)
 }
 
-fn Model.running(self) -> List<Int> {
+fn Model.wanted(self) -> List<Int> {
   List
     .filled_by(@jobs.size, n => n)
     .filter(job => @requests.any(each => each.attempt == job and not each.is_answered))
 }
 
+fn Model.running(self) -> List<Int> { @wanted().filter(job => @jobs[job].has_started) }
+
+fn Model.queued(self) -> List<Int> { @wanted().filter(job => not @jobs[job].has_started) }
+
 fn Model.open_job(self, page: Page) -> Int? {
-  @running().first_where(job => @jobs[job].page == page and not @jobs[job].is_invalidated)
+  @wanted().first_where(job => @jobs[job].page == page and not @jobs[job].is_invalidated)
 }
 
 fn Model.answer(edit self, ticket: Int, outcome: Outcome<Int, Text>, edit todo: Todo) {
@@ -36,7 +42,7 @@ fn Model.answer(edit self, ticket: Int, outcome: Outcome<Int, Text>, edit todo: 
 
 fn Model.walk_away(edit self, ticket: Int, outcome: Outcome<Int, Text>, edit todo: Todo) {
   @answer(ticket, outcome, edit todo)
-  if @requests[ticket].attempt is some(job) and not @running().has(job) {
+  if @requests[ticket].attempt is some(job) and @jobs[job].has_started and not @wanted().has(job) {
     todo.abandon.push(Work { attempt: Attempt(job), key: @jobs[job].page })
   }
 }
@@ -52,6 +58,14 @@ fn Model.time_out(edit self, now: MonotonicTime, edit todo: Todo) {
   }
 }
 
+fn Model.fill(edit self, edit todo: Todo) {
+  for job in @queued() {
+    if @running().size == @work_limit { return }
+    @jobs[job].has_started = true
+    todo.start.push(Work { attempt: Attempt(job), key: @jobs[job].page })
+  }
+}
+
 fn Model.report(edit self, event: Report, now: MonotonicTime) -> Todo {
   var todo = Todo {}
   @time_out(now, edit todo)
@@ -61,14 +75,13 @@ fn Model.report(edit self, event: Report, now: MonotonicTime) -> Todo {
       var attempt = if is_too_late { none } else { @open_job(page) }
       if attempt is none and not is_too_late {
         attempt = @jobs.size
-        todo.start.push(Work { attempt: Attempt(@jobs.size), key: page })
         @jobs.push(Job { page })
       }
 
       @requests.push(Request { attempt, deadline, waiter })
       @time_out(now, edit todo)
     }
-    :complete(attempt, completion) => {
+    :complete(attempt, completion) => if @running().has(Int(attempt)) {
       outcome: Outcome<Int, Text> = match completion {
         :ok(value) => :ok(Frozen.of(value))
         :failed(reason) => :failed(Frozen.of(reason))
@@ -82,11 +95,12 @@ fn Model.report(edit self, event: Report, now: MonotonicTime) -> Todo {
       @walk_away(Int(ticket), :canceled, edit todo)
     }
     :invalidate(page) => for edit job in @jobs {
-      if job.page == page { job.is_invalidated = true }
+      if job.page == page and job.has_started { job.is_invalidated = true }
     }
     :tick => {}
   }
 
+  @fill(edit todo)
   todo
 }
 
@@ -115,8 +129,10 @@ fn Model.event_for(self, move: Move, serial: Int, now: MonotonicTime) -> Report 
   }
 }
 
-fn expect_agreement(moves: [(Pause, Move)]) {
-  var flights = Coordinator<Page, Int, Int, Text>.new(), model = Model {}
+fn expect_agreement(take empty: Model, moves: [(Pause, Move)]) {
+  var model = take empty
+  limits = model.work_limit.map(work => Limits(work))
+  var flights = Coordinator<Page, Int, Int, Text>.new(limits)
   var now = MonotonicTime.distant_past() + 1h
   for serial, (pause, move) in moves {
     now += pause * 1s
@@ -128,9 +144,11 @@ fn expect_agreement(moves: [(Pause, Move)]) {
     flights = step.next
     expect flights.waiter_count() == model.waiting().size
     expect flights.work_count() == model.running().size
+    expect flights.queued_count() == model.queued().size
     expect flights.next_deadline() == model.deadlines().first()?.0
     for page in Page.all {
-      expect flights.current_attempt(page) == model.open_job(page).map(job => Attempt(job))
+      current = model.running().first_where(job => model.open_job(page) == job)
+      expect flights.current_attempt(page) == current.map(job => Attempt(job))
     }
 
     for ticket, request in model.requests {
@@ -139,7 +157,15 @@ fn expect_agreement(moves: [(Pause, Move)]) {
   }
 }
 
-test "it agrees with the model" (moves: List<(Pause, Move)>) { expect_agreement(moves) }
+test "it agrees with the model" (moves: List<(Pause, Move)>) {
+  expect_agreement(Model { work_limit: none }, moves)
+}
+
+type WorkLimit = Int where 1 <= it <= 3
+
+test "it agrees with the model under limits" (work_limit: WorkLimit, moves: List<(Pause, Move)>) {
+  expect_agreement(Model { work_limit }, moves)
+}
 
 // Generated lists are short, and seldom gather a crowd on one piece of work.
 test "it agrees with the model over long, crowded runs" {
@@ -158,5 +184,5 @@ test "it agrees with the model over long, crowded runs" {
     (if rng.below(4) == 0 { 1 } else { 0 }, move)
   })
 
-  expect_agreement(moves)
+  expect_agreement(Model { work_limit: each(none, 1, 2) }, moves)
 }
