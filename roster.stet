@@ -12,7 +12,7 @@ pub type Attempt = distinct Int
 
 pub data Work<K: Owned> { attempt: Attempt, key: K }
 
-pub data Wait<W: Owned> { waiter: W, attempt: Attempt, deadline: MonotonicTime? }
+pub data Wait<W: Owned> { waiter: W, attempt: Attempt, deadline: MonotonicTime?, priority: Int }
 
 // Work that's under way or queued, and the requests that are waiting for it.
 type Flight<K: Owned> {
@@ -23,6 +23,15 @@ type Flight<K: Owned> {
   peak: Size = 0,
 }
 
+// A waiter's position in the queue: by highest priority, and then by the work that was queued
+// first.
+type Turn = (Int, Attempt, Ticket)
+
+// Subtracting from -1 reverses the order of every Int, where negating the lowest would overflow.
+fn turn(priority: Int, attempt: Attempt, ticket: Ticket) -> Turn {
+  (-1 - priority, attempt, ticket)
+}
+
 pub type Roster<K: Key + Copy + Owned, W: Owned> {
   waits: Map<Ticket, Wait<W>>,
   flights: Map<Attempt, Flight<K>>,
@@ -30,8 +39,9 @@ pub type Roster<K: Key + Copy + Owned, W: Owned> {
   open: Map<K, Attempt>,
   // The waits that have deadlines, earliest first. Those that tie are in order of arrival.
   timers: SortedMap<(MonotonicTime, Ticket), ()>,
-  // The queued work, in the order that it will start.
-  queue: SortedMap<Attempt, ()>,
+  // Each waiter of queued work, most urgent first. So the first one's work is the next to start,
+  // and a piece of work falls back by itself when an urgent waiter leaves.
+  queue: SortedMap<Turn, ()>,
   pub readonly queued_count: Size,
   pub readonly next_ticket: Ticket,
   pub readonly next_attempt: Attempt,
@@ -129,6 +139,7 @@ pub fn Roster.join(
   key: K,
   take waiter: W,
   deadline: MonotonicTime?,
+  priority: Int,
   may_start: Bool,
 ) -> (Ticket, Work<K>?) {
   spec joins = (old self).open_work(key) else old @next_attempt
@@ -137,7 +148,10 @@ pub fn Roster.join(
   claim result.0 == old @next_ticket and Int(@next_ticket) == Int(old @next_ticket) + 1
   claim result.1 == if is_new { some(Work { attempt: joins, key }) } else { none }
   claim Int(@next_attempt) == Int(old @next_attempt) + if is_new { 1 } else { 0 }
-  claim identical(@wait_of(result.0), some(Wait { waiter: old waiter, attempt: joins, deadline }))
+  claim identical(
+    @wait_of(result.0),
+    some(Wait { waiter: old waiter, attempt: joins, deadline, priority }),
+  )
   claim every other: Ticket {
     other == result.0 or identical(@wait_of(other), (old self).wait_of(other))
   }
@@ -157,14 +171,13 @@ pub fn Roster.join(
     @next_attempt = Attempt(successor(Int(attempt)))
     @open[key] = attempt
     @flights[attempt] = Flight { key, tickets: Set(), is_queued: not may_start }
-    if not may_start {
-      @queued_count += 1
-      _ = @queue.put(attempt, ())
-    }
+    if not may_start { @queued_count += 1 }
   }
 
-  @flights[attempt].tickets.add(ticket)
-  @waits[ticket] = Wait { waiter, attempt, deadline }
+  edit flight = @flights[attempt]
+  flight.tickets.add(ticket)
+  if flight.is_queued { _ = @queue.put(turn(priority, attempt, ticket), ()) }
+  @waits[ticket] = Wait { waiter, attempt, deadline, priority }
   if deadline is some(time) { _ = @timers.put((time, ticket), ()) }
   (ticket, if joined is none and may_start { Work { attempt, key } } else { none })
 }
@@ -173,8 +186,12 @@ pub fn Roster.join(
 pub fn Roster.start_next(edit self) -> Work<K> {
   proved require @queued_count > 0
 
-  attempt = @queue.pop_first()?.key else never
+  (_, attempt, _) = @queue.first()?.key else never
   edit flight = @flights[attempt]
+  for ticket in flight.tickets {
+    _ = @queue.remove(turn(@waits[ticket].priority, attempt, ticket))
+  }
+
   flight.is_queued = false
   @queued_count -= 1
   Work { attempt, key: flight.key }
@@ -202,10 +219,11 @@ pub fn Roster.leave(edit self, ticket: Ticket) -> (W, Work<K>?) {
 
   claim @waiter_count() == (old self).waiter_count() - 1
 
-  Wait { waiter, attempt, deadline } = @waits.swap_remove(ticket) else never
+  Wait { waiter, attempt, deadline, priority } = @waits.swap_remove(ticket) else never
   if deadline is some(time) { _ = @timers.remove((time, ticket)) }
   edit joined = @flights[attempt]
   joined.remove(ticket)
+  if joined.is_queued { _ = @queue.remove(turn(priority, attempt, ticket)) }
   if not joined.tickets.is_empty() { return (waiter, none) }
 
   flight = @flights.swap_remove(attempt) else never
@@ -214,7 +232,6 @@ pub fn Roster.leave(edit self, ticket: Ticket) -> (W, Work<K>?) {
   if @open.get(flight.key) == attempt { @open.swap_remove(flight.key) }
   if not flight.is_queued { return (waiter, Work { attempt, key: flight.key }) }
 
-  _ = @queue.remove(attempt)
   @queued_count -= 1
   (waiter, none)
 }

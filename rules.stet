@@ -88,7 +88,7 @@ spec fn is_right_outcome<K: Owned, W: Owned, R: Owned, F: Owned>(
   match event {
     :complete(_, completion) => passes_on(outcome, completion)
     :cancel(_) => outcome is :canceled
-    :request(_, _, _) | :invalidate(_) | :tick => false
+    :request(_, _, _) | :request_with_priority(_, _, _, _) | :invalidate(_) | :tick => false
   }
 }
 

@@ -69,12 +69,14 @@ pub fn Coordinator.new(limits: Limits? = none) -> Coordinator<K, W, R, F> {
 // Adds a waiter to the key's work, which is started or queued if need be. With no deadline, it
 // waits as long as the work takes. If its deadline has been reached already, it times out and adds
 // no work.
+// The priority only matters while the work is queued, where the highest starts first.
 pub fn Coordinator.request(
   edit self,
   key: K,
   take waiter: W,
   deadline: MonotonicTime?,
   now: MonotonicTime,
+  priority: Int = 0,
 ) -> (Ticket, Actions<K, W, R, F>) {
   var actions = @time_out(now)
   if deadline is some(time) and time <= now {
@@ -86,7 +88,7 @@ pub fn Coordinator.request(
 
   // New work only skips the queue if there's nothing in it to compete with.
   may_start = @roster.queued_count == 0 and @has_free_place()
-  (ticket, started) = @roster.join(key, waiter, deadline, may_start)
+  (ticket, started) = @roster.join(key, waiter, deadline, priority, may_start)
   actions.start = if started is some(work) { [work] } else { @fill_places() }
   (ticket, actions)
 }

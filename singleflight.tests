@@ -275,8 +275,9 @@ fn ask(
   key: Text,
   waiter: Text,
   deadline: MonotonicTime? = none,
+  priority: Int = 0,
 ) -> List<Text> {
-  described(flights.request(key, waiter, deadline, at(0)).1)
+  described(flights.request(key, waiter, deadline, at(0), priority).1)
 }
 
 // The work that's under way, the work that's queued, and the waiters.
@@ -368,4 +369,74 @@ test "a request that's already out of time still fills the place that a timeout 
   _ = ask(edit flights, "b", "bo")
   expect described(flights.request("c", "cy", at(10), at(10)).1)
     == ["abandon a #0", "start b #1", "ann times out", "cy times out"]
+}
+
+// Completes the first attempt, and then each that starts. Returns all that this leads to.
+fn run_to_the_end(edit flights: Flights) -> List<Text> {
+  var story = List<Text>(), next = some(Attempt(0))
+  while next is some(attempt) {
+    actions = flights.complete(attempt, :ok(7), at(0))
+    story += described(actions)
+    next = actions.start.first()?.attempt
+  }
+
+  story
+}
+
+test "queued work has the highest priority of those who still wait for it" {
+  var flights = Flights.new(Limits(work: 1))
+  _ = ask(edit flights, "a", "ann")
+  _ = ask(edit flights, "b", "bo")
+  _ = ask(edit flights, "c", "cy", priority: 5)
+  _ = ask(edit flights, "d", "di", priority: 5)
+  (urgent, _) = flights.request("b", "ed", none, at(0), priority: 9)
+  if each(true, false) {
+    expect run_to_the_end(edit flights) == [
+      "start b #1", "ann gets 7", "start c #2", "bo gets 7", "ed gets 7", "start d #3", "cy gets 7",
+      "di gets 7",
+    ]
+  } else {
+    expect described(flights.cancel(urgent, at(0))) == ["ed is canceled"]
+    expect run_to_the_end(edit flights) == [
+      "start c #2", "ann gets 7", "start d #3", "cy gets 7", "start b #1", "di gets 7", "bo gets 7",
+    ]
+  }
+}
+
+test "any whole number is a priority, and a request that gives none has 0" {
+  var flights = Flights.new(Limits(work: 1))
+  _ = ask(edit flights, "a", "ann")
+  _ = ask(edit flights, "lowest", "bo", priority: Int.min_value())
+  _ = ask(edit flights, "low", "cy", priority: -1)
+  flights = flights.step(:request("plain", "di", none), at(0)).next
+  flights = flights.step(:request_with_priority("high", "ed", none, 1), at(0)).next
+  _ = ask(edit flights, "highest", "flo", priority: Int.max_value())
+  expect run_to_the_end(edit flights).filter(line => line.starts_with("start"))
+    == ["start highest #5", "start high #4", "start plain #3", "start low #2", "start lowest #1"]
+}
+
+test "places are filled only after all of a call's timeouts, and by priority" {
+  var flights = Flights.new(Limits(work: 2))
+  _ = ask(edit flights, "a", "ann", at(10))
+  _ = ask(edit flights, "b", "bo", at(11))
+  _ = ask(edit flights, "c", "cy", at(12))
+  _ = ask(edit flights, "d", "di")
+  _ = ask(edit flights, "e", "ed", priority: 1)
+  _ = ask(edit flights, "f", "flo")
+  expect described(flights.tick(at(15))) == [
+    "abandon a #0", "abandon b #1", "start e #4", "start d #3", "ann times out", "bo times out",
+    "cy times out",
+  ]
+
+  expect described(flights.complete(Attempt(0), :ok(7), at(16))) == []
+  expect counts(flights) == (2, 1, 3) and flights.current_attempt("f") is none
+}
+
+test "a request competes with the queue for the place that its own call frees" {
+  var flights = Flights.new(Limits(work: 1))
+  _ = ask(edit flights, "a", "ann", at(10))
+  _ = ask(edit flights, "b", "bo")
+  (priority, started) = each((0, "start b #1"), (1, "start c #2"))
+  expect described(flights.request("c", "cy", none, at(10), priority).1)
+    == ["abandon a #0", started, "ann times out"]
 }

@@ -3,9 +3,10 @@
 
 part of singleflight
 
-// One case for each of the methods that report something.
+// One case for each of the methods that report something. A plain `request` has priority 0.
 pub type Event<K: Owned, W: Owned, R: Owned, F: Owned> =
   | request(K, W, MonotonicTime?)
+  | request_with_priority(K, W, MonotonicTime?, Int)
   | complete(Attempt, Completion<R, F>)
   | cancel(Ticket)
   | invalidate(K)
@@ -154,6 +155,10 @@ pub fn Coordinator.step(
   actions = match take event {
     :request(key, waiter, deadline) => {
       (ticket, requested) = next.request(key, waiter, deadline, now)
+      return Step { next, actions: requested, ticket }
+    }
+    :request_with_priority(key, waiter, deadline, priority) => {
+      (ticket, requested) = next.request(key, waiter, deadline, now, priority)
       return Step { next, actions: requested, ticket }
     }
     :complete(attempt, completion) => next.complete(attempt, completion, now)

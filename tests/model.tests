@@ -8,7 +8,14 @@ import singleflight {
 // With only three keys, requests often meet.
 type Page = home | news | shop
 
-type Request { attempt: Int?, deadline: MonotonicTime?, waiter: Int, is_answered: Bool = false }
+type Request {
+  attempt: Int? = none,
+  deadline: MonotonicTime?,
+  waiter: Int,
+  priority: Int,
+  is_answered: Bool = false,
+}
+
 type Job { page: Page, has_started: Bool = false, is_invalidated: Bool = false }
 
 // A ticket is a position in requests, and an attempt is one in jobs.
@@ -58,29 +65,45 @@ fn Model.time_out(edit self, now: MonotonicTime, edit todo: Todo) {
   }
 }
 
+fn Model.priority_of(self, job: Int) -> Int? {
+  @requests
+    .filter(each => each.attempt == job and not each.is_answered)
+    .map(each => each.priority)
+    .max()
+}
+
+fn Model.most_urgent(self) -> Int? {
+  highest = try @queued().filter_map(job => @priority_of(job)).max()
+  @queued().first_where(job => @priority_of(job) == highest)
+}
+
 fn Model.fill(edit self, edit todo: Todo) {
-  for job in @queued() {
-    if @running().size == @work_limit { return }
+  while @running().size != @work_limit and @most_urgent() is some(job) {
     @jobs[job].has_started = true
     todo.start.push(Work { attempt: Attempt(job), key: @jobs[job].page })
   }
+}
+
+fn Model.ask(edit self, page: Page, request: Request, now: MonotonicTime, edit todo: Todo) {
+  is_too_late = request.deadline is some(time) and time <= now
+  var attempt = if is_too_late { none } else { @open_job(page) }
+  if attempt is none and not is_too_late {
+    attempt = @jobs.size
+    @jobs.push(Job { page })
+  }
+
+  @requests.push(Request { ..request, attempt })
+  @time_out(now, edit todo)
 }
 
 fn Model.report(edit self, event: Report, now: MonotonicTime) -> Todo {
   var todo = Todo {}
   @time_out(now, edit todo)
   match event {
-    :request(page, waiter, deadline) => {
-      is_too_late = deadline is some(time) and time <= now
-      var attempt = if is_too_late { none } else { @open_job(page) }
-      if attempt is none and not is_too_late {
-        attempt = @jobs.size
-        @jobs.push(Job { page })
-      }
-
-      @requests.push(Request { attempt, deadline, waiter })
-      @time_out(now, edit todo)
-    }
+    :request(page, waiter, deadline) =>
+      @ask(page, Request { deadline, waiter, priority: 0 }, now, edit todo)
+    :request_with_priority(page, waiter, deadline, priority) =>
+      @ask(page, Request { deadline, waiter, priority }, now, edit todo)
     :complete(attempt, completion) => if @running().has(Int(attempt)) {
       outcome: Outcome<Int, Text> = match completion {
         :ok(value) => :ok(Frozen.of(value))
@@ -112,6 +135,7 @@ type Pause = Int where -1 <= it <= 2
 
 type Move =
   | ask(Page, Seconds?)
+  | urge(Page, Seconds?, Int)
   | finish(Recent)
   | break_down(Recent)
   | leave(Recent)
@@ -121,6 +145,8 @@ type Move =
 fn Model.event_for(self, move: Move, serial: Int, now: MonotonicTime) -> Report {
   match move {
     :ask(page, patience) => :request(page, serial, patience.map(seconds => now + seconds * 1s))
+    :urge(page, patience, priority) =>
+      :request_with_priority(page, serial, patience.map(seconds => now + seconds * 1s), priority)
     :finish(back) => :complete(Attempt(@jobs.size - back), :ok(serial))
     :break_down(back) => :complete(Attempt(@jobs.size - back), :failed("failure {serial}"))
     :leave(back) => :cancel(Ticket(@requests.size - back))
@@ -138,7 +164,8 @@ fn expect_agreement(take empty: Model, moves: [(Pause, Move)]) {
     now += pause * 1s
     event = model.event_for(move, serial, now)
     step = flights.step(event, now)
-    expect step.ticket == if move is :ask(_, _) { Ticket(model.requests.size) } else { none }
+    expect step.ticket
+      == if move is :ask(_, _) | :urge(_, _, _) { Ticket(model.requests.size) } else { none }
     expect step.actions == model.report(event, now)
 
     flights = step.next
@@ -178,6 +205,7 @@ test "it agrees with the model over long, crowded runs" {
       2 => :purge(page)
       3..=6 => :leave(rng.below(7))
       7..=8 => :ask(page, none)
+      9..=14 => :urge(page, rng.below(9), rng.below(4) - 1)
       else => :ask(page, rng.below(9))
     }
 
