@@ -25,6 +25,7 @@ fn carry_out(actions: Actions<Text, Text, List<u8>, Text>) {
       :failed(reason) => "{delivery.waiter} fails: {reason.value}"
       :timed_out => "{delivery.waiter} times out"
       :canceled => "{delivery.waiter} is canceled"
+      :overloaded => "{delivery.waiter} is refused"
     })
   }
 }

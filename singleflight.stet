@@ -25,7 +25,13 @@ pub type Work<K: Owned> = roster.Work<K>
 pub type Completion<R: Owned, F: Owned> = ok(R) | failed(F)
 
 // How a wait ended. A result or a failure is shared by its waiters, and isn't copied for each.
-pub type Outcome<R: Owned, F: Owned> = ok(Frozen<R>) | failed(Frozen<F>) | timed_out | canceled
+// A request is overloaded if it needed new work, and the queue limit left no room for that.
+pub type Outcome<R: Owned, F: Owned> =
+  | ok(Frozen<R>)
+  | failed(Frozen<F>)
+  | timed_out
+  | canceled
+  | overloaded
 
 pub data Delivery<W: Owned, R: Owned, F: Owned> {
   ticket: Ticket,
@@ -41,18 +47,26 @@ pub data Actions<K: Owned, W: Owned, R: Owned, F: Owned> {
   deliver: List<Delivery<W, R, F>> = [],
 }
 
-// The most pieces of work that may be under way at once.
-pub type Limits { pub readonly work: Int } where work >= 1
+// The most pieces of work that may be under way at once, and that may be queued. Neither counts
+// waiters. With no queue limit, no request is refused.
+pub type Limits { pub readonly work: Int, pub readonly queue: Int? }
+  where work >= 1 and not (queue is some(room) and room < 0)
 
-pub type LimitError = work_below_one
+pub type LimitError = work_below_one | queue_below_zero
 
 LimitError is Shown {
-  fn text(self) -> Text { "the work limit must be 1 or more" }
+  fn text(self) -> Text {
+    match self {
+      :work_below_one => "the work limit must be 1 or more"
+      :queue_below_zero => "the queue limit must be 0 or more"
+    }
+  }
 }
 
-pub fn Limits.new(work: Int) -> Limits fails LimitError {
+pub fn Limits.new(work: Int, queue: Int? = none) -> Limits fails LimitError {
   if work < 1 { fail :work_below_one }
-  Limits { work }
+  if queue is some(room) and room < 0 { fail :queue_below_zero }
+  Limits { work, queue }
 }
 
 // K is a key, W a waiter, R the work's result and F its failure.
@@ -79,9 +93,9 @@ pub fn Coordinator.request(
   priority: Int = 0,
 ) -> (Ticket, Actions<K, W, R, F>) {
   var actions = @time_out(now)
-  if deadline is some(time) and time <= now {
+  if @refusal(key, deadline, now) is some(outcome) {
     ticket = @roster.issue_ticket()
-    actions.deliver.push(Delivery { ticket, waiter, outcome: :timed_out })
+    actions.deliver.push(Delivery { ticket, waiter, outcome })
     actions.start = @fill_places()
     return (ticket, actions)
   }
@@ -281,6 +295,26 @@ fn Coordinator.fill_places(edit self) -> List<Work<K>> {
   }
 
   started
+}
+
+// Returns the outcome for a request that mustn't wait at all.
+fn Coordinator.refusal(
+  self,
+  key: K,
+  deadline: MonotonicTime?,
+  now: MonotonicTime,
+) -> Outcome<R, F>? {
+  if deadline is some(time) and time <= now { return :timed_out }
+  if @is_full() and @roster.open_work(key) is none { :overloaded } else { none }
+}
+
+// Places that this call's timeouts have freed aren't filled yet, so they count as room too.
+fn Coordinator.is_full(self) -> Bool {
+  limits = @limits else return false
+  queue_limit = limits.queue else return false
+
+  // The sum of the limits could overflow.
+  @roster.work_count() + @roster.queued_count - limits.work >= queue_limit
 }
 
 fn Coordinator.has_free_place(self) -> Bool {

@@ -11,6 +11,7 @@ fn described(actions: Actions<Text, Text, Int, Text>) -> List<Text> {
       :failed(failure) => "{delivery.waiter} fails: {failure.value}"
       :timed_out => "{delivery.waiter} times out"
       :canceled => "{delivery.waiter} is canceled"
+      :overloaded => "{delivery.waiter} is refused"
     })
 }
 
@@ -285,7 +286,8 @@ fn counts(flights: Flights) -> (Int, Int, Int) {
   (flights.work_count(), flights.queued_count(), flights.waiter_count())
 }
 
-test "a work limit below 1 is rejected" {
+test "a work limit below 1, or a queue limit below 0, is rejected" {
+  expect Limits(work: 1, queue: each(-1, Int.min_value())) fails :queue_below_zero
   expect Limits(work: each(0, -1, Int.min_value())) fails :work_below_one
 }
 
@@ -439,4 +441,37 @@ test "a request competes with the queue for the place that its own call frees" {
   (priority, started) = each((0, "start b #1"), (1, "start c #2"))
   expect described(flights.request("c", "cy", none, at(10), priority).1)
     == ["abandon a #0", started, "ann times out"]
+}
+
+test "a full queue refuses new work at any priority, until a timeout makes room" {
+  var flights = Flights.new(Limits(work: 1, queue: 1))
+  _ = ask(edit flights, "a", "ann", at(10))
+  _ = ask(edit flights, "b", "bo")
+  (refused, actions) = flights.request("c", "cy", none, at(5), priority: 9)
+  expect described(actions) == ["cy is refused"] and actions.deliver[0].ticket == refused
+  expect described(flights.cancel(refused, at(5))) == []
+  expect described(flights.request("b", "di", none, at(5)).1) == []
+  expect described(flights.request("d", "ed", at(5), at(5)).1) == ["ed times out"]
+  expect described(flights.request("c", "flo", none, at(10), priority: 9).1)
+    == ["abandon a #0", "start c #2", "ann times out"]
+
+  expect counts(flights) == (1, 1, 3) and flights.current_attempt("b") is none
+}
+
+test "with a queue limit of 0, a request starts work, joins it or is refused" {
+  var flights = Flights.new(Limits(work: 1, queue: 0))
+  expect ask(edit flights, "a", "ann", at(10)) == ["start a #0"]
+  expect ask(edit flights, "b", "bo") == ["bo is refused"]
+  expect ask(edit flights, "a", "cy", at(5)) == []
+  expect described(flights.request("b", "di", none, at(5)).1) == ["cy times out", "di is refused"]
+
+  // Invalidated work can't be joined, and still holds its place.
+  _ = flights.invalidate("a", at(5))
+  expect described(flights.request("a", "ed", none, at(5)).1) == ["ed is refused"]
+}
+
+test "limits whose sum is too large for an Int refuse nobody" {
+  var flights = Flights.new(Limits(work: each(1, Int.max_value()), queue: Int.max_value()))
+  for key in ["a", "b", "c"] { _ = ask(edit flights, key, "ann") }
+  expect flights.waiter_count() == 3
 }

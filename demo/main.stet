@@ -22,6 +22,7 @@ fn visit(name: Str, path: Str, delay: Duration, patience: Duration) {
     :failed(reason) => "{name} gets an error: {reason.value}"
     :timed_out => "{name} times out"
     :canceled => "{name} is canceled"
+    :overloaded => "{name} is told that the proxy is overloaded"
   })
 }
 

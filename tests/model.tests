@@ -19,7 +19,12 @@ type Request {
 type Job { page: Page, has_started: Bool = false, is_invalidated: Bool = false }
 
 // A ticket is a position in requests, and an attempt is one in jobs.
-type Model { work_limit: Int?, requests: List<Request> = [], jobs: List<Job> = [] }
+type Model {
+  work_limit: Int?,
+  queue_limit: Int? = none,
+  requests: List<Request> = [],
+  jobs: List<Job> = [],
+}
 
 type Report = Event<Page, Int, Int, Text>
 type Todo = Actions<Page, Int, Int, Text>
@@ -84,15 +89,21 @@ fn Model.fill(edit self, edit todo: Todo) {
   }
 }
 
+fn Model.is_full(self) -> Bool {
+  @work_limit is some(work) and @queue_limit is some(queue) and @wanted().size >= work + queue
+}
+
 fn Model.ask(edit self, page: Page, request: Request, now: MonotonicTime, edit todo: Todo) {
   is_too_late = request.deadline is some(time) and time <= now
   var attempt = if is_too_late { none } else { @open_job(page) }
-  if attempt is none and not is_too_late {
+  is_refused = attempt is none and not is_too_late and @is_full()
+  if attempt is none and not is_too_late and not is_refused {
     attempt = @jobs.size
     @jobs.push(Job { page })
   }
 
   @requests.push(Request { ..request, attempt })
+  if is_refused { @answer(@requests.size - 1, :overloaded, edit todo) }
   @time_out(now, edit todo)
 }
 
@@ -157,7 +168,7 @@ fn Model.event_for(self, move: Move, serial: Int, now: MonotonicTime) -> Report 
 
 fn expect_agreement(take empty: Model, moves: [(Pause, Move)]) {
   var model = take empty
-  limits = model.work_limit.map(work => Limits(work))
+  limits = model.work_limit.map(work => Limits(work, model.queue_limit))
   var flights = Coordinator<Page, Int, Int, Text>.new(limits)
   var now = MonotonicTime.distant_past() + 1h
   for serial, (pause, move) in moves {
@@ -189,9 +200,14 @@ test "it agrees with the model" (moves: List<(Pause, Move)>) {
 }
 
 type WorkLimit = Int where 1 <= it <= 3
+type QueueLimit = Int where 0 <= it <= 2
 
-test "it agrees with the model under limits" (work_limit: WorkLimit, moves: List<(Pause, Move)>) {
-  expect_agreement(Model { work_limit }, moves)
+test "it agrees with the model under limits" (
+  work_limit: WorkLimit,
+  queue_limit: QueueLimit?,
+  moves: List<(Pause, Move)>,
+) {
+  expect_agreement(Model { work_limit, queue_limit }, moves)
 }
 
 // Generated lists are short, and seldom gather a crowd on one piece of work.
@@ -212,5 +228,6 @@ test "it agrees with the model over long, crowded runs" {
     (if rng.below(4) == 0 { 1 } else { 0 }, move)
   })
 
-  expect_agreement(Model { work_limit: each(none, 1, 2) }, moves)
+  limits: (Int?, Int?) = each((none, none), (1, none), (2, none), (1, 0), (1, 2), (2, 1))
+  expect_agreement(Model { work_limit: limits.0, queue_limit: limits.1 }, moves)
 }
