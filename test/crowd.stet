@@ -1,5 +1,5 @@
 // Times a million waiters, arranged in the ways that would show a slow path, and checks the counts.
-import singleflight { Actions, Attempt, Coordinator, Ticket }
+import singleflight { Actions, Attempt, Coordinator, Limits, Ticket, Work }
 
 const crowd = 1_000_000
 
@@ -27,7 +27,50 @@ fn gather(key_count: Int, edit totals: Totals) -> Flights {
   flights
 }
 
-fn measure(title: Str, started: Int, abandoned: Int, run: fn(edit Totals)) {
+// All of the crowd waits for key 0 with mixed priorities, behind one waiter whose work has the
+// place.
+fn gather_in_queue(edit totals: Totals) -> Flights {
+  var flights = Flights.new(Limits(work: 1))
+  totals.add(flights.request(1, 0, none, at(0)).1)
+  for n in 1..crowd {
+    totals.add(flights.request(0, n, at(1 + scattered(n)), at(0), priority: -scattered(n)).1)
+  }
+
+  flights
+}
+
+// Asks for a key each, and completes the oldest start until none is left. Each result is its key.
+fn work_through_queue(edit totals: Totals, priority_of: fn(Int) -> Int) -> List<Int> {
+  var flights = Flights.new(Limits(work: 100)), started = List<Work<Int>>()
+  for key in 0..crowd {
+    (_, actions) = flights.request(key, key, none, at(0), priority_of(key))
+    totals.add(actions)
+    started.extend(actions.start)
+  }
+
+  var done = 0
+  while started.get(done) is some(work) {
+    if started.size - done > 100 or flights.work_count() > 100 { panic("too much is under way") }
+    actions = flights.complete(work.attempt, :ok(copy u32(work.key).be_bytes()[..]), at(0))
+    for delivery in actions.deliver {
+      if not (delivery.outcome is :ok(key) and key.value.be32(0) == u32(delivery.waiter)) {
+        panic("waiter {delivery.waiter} didn't get its own key's result")
+      }
+    }
+
+    totals.add(actions)
+    started.extend(actions.start)
+    done += 1
+  }
+
+  if flights.work_count() + flights.queued_count() + flights.waiter_count() != 0 {
+    panic("something is left over")
+  }
+
+  started.map(work => work.key)
+}
+
+fn measure<E>(title: Str, started: Int, abandoned: Int, run: fn(edit Totals) fails E) {
   var totals = Totals {}
   began = Clock.monotonic()
   run(edit totals)
@@ -51,6 +94,32 @@ fn main() {
     var flights = gather(crowd, edit totals)
     totals.add(flights.tick(at(crowd)))
   })
+
+  measure("a key each, queued", started: crowd, abandoned: 0, (edit totals) => {
+    keys = work_through_queue(edit totals, _ => 0)
+    if keys != List.filled_by(crowd, key => key) { panic("keys didn't start in the order asked") }
+  })
+
+  measure("a key each, queued by priority", started: crowd, abandoned: 0, (edit totals) => {
+    keys = work_through_queue(edit totals, key => -scattered(key))
+    if not keys[100..].map(scattered).is_sorted() { panic("keys didn't start by priority") }
+  })
+
+  measure("one queued key, which starts", started: 2, abandoned: 0, (edit totals) => {
+    var flights = gather_in_queue(edit totals)
+    for n in 0..2 { totals.add(flights.complete(Attempt(n), :ok([]), at(0))) }
+  })
+
+  measure(
+    "one queued key, and the most urgent leave first",
+    started: 1,
+    abandoned: 0,
+    (edit totals) => {
+      var flights = gather_in_queue(edit totals)
+      for n in 1..=crowd { totals.add(flights.tick(at(n))) }
+      totals.add(flights.complete(Attempt(0), :ok([]), at(crowd)))
+    },
+  )
 
   measure("1,000 at a time, through step", started: crowd, abandoned: 0, (edit totals) => {
     var flights = Flights.new()

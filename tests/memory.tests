@@ -1,7 +1,7 @@
 // Checks that a coordinator's memory follows the most waiters that it has had at once, and not how
 // many have come and gone.
 import runtime
-import singleflight { Coordinator }
+import singleflight { Coordinator, Limits }
 import tasks
 
 type Flights = Coordinator<Int, Int, Int, Text>
@@ -72,6 +72,41 @@ test "however crowds come and go, memory follows the most waiters at once" (
     for round in 0..100 {
       most =
         max(most, pass_through(edit flights, if round % 2 == 0 { first } else { second }, round))
+      expect memory_used() <= bytes_when_idle + most * bytes_per_waiter
+    }
+  })
+}
+
+// A crowd of mixed priorities joins the queue, on one key or a key each, and then leaves it.
+data Rush { crowd: Int where 1 <= it <= 200, shares_key: Bool, has_stayer: Bool, exit: Exit }
+
+test "however crowds pass through the queue, memory follows the most waiters at once" (rush: Rush) {
+  tasks.isolated(limits, () => {
+    var flights = Flights.new(Limits(work: 1)), most = 0
+    var running = flights.request(-1, 0, none, at(0)).1.start[0].attempt
+    for round in 0..100 {
+      now = at(round)
+      first_key = round * rush.crowd
+
+      // The last work to start has to hold the place through the next round.
+      deadline = if rush.exit is :complete { none } else { some(now + 1s) }
+
+      // Its priority is so low that its work stays queued once the crowd has given up.
+      if rush.has_stayer { _ = flights.request(first_key, 0, none, now, priority: -1) }
+      tickets = List.filled_by(rush.crowd, n => {
+        key = first_key + if rush.shares_key { 0 } else { n }
+        flights.request(key, n, deadline, now, priority: first_key + n * 7 % rush.crowd).0
+      })
+
+      most = max(most, flights.waiter_count())
+      match rush.exit {
+        :time_out => _ = flights.tick(now + 1s)
+        :cancel => for ticket in tickets { _ = flights.cancel(ticket, now) }
+        :complete => while flights.queued_count() > 0 {
+          running = flights.complete(running, :ok(0), now).start[0].attempt
+        }
+      }
+
       expect memory_used() <= bytes_when_idle + most * bytes_per_waiter
     }
   })
