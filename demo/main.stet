@@ -1,5 +1,6 @@
 // Sends a few clients through the proxy in proxy.stet, to an origin server that takes 300 ms a
 // page.
+import singleflight { Limits }
 import tasks
 import ./proxy { Origin, Proxy }
 
@@ -27,7 +28,8 @@ fn visit(name: Str, path: Str, delay: Duration, patience: Duration) {
 }
 
 fn main() {
-  with Origin = SlowOrigin { opened: Clock.monotonic() }, Proxy = proxy.State.new() {
+  limits = Limits(work: 2, queue: 1)
+  with Origin = SlowOrigin { opened: Clock.monotonic() }, Proxy = proxy.State.new(limits) {
     _ = proxy.serve(
       () => tasks.all(
         // Ann starts a fetch and gives up, but Bo has joined it, so it goes on.
@@ -44,6 +46,11 @@ fn main() {
           // Ed is alone, so his fetch is abandoned when he gives up.
           visit("Ed", "/shop", delay: 0ms, patience: 100ms)
         },
+        // Later, Flo and Gus take both places. Hal is queued behind them, and Ida finds no room.
+        () => visit("Flo", "/arts", delay: 1000ms, patience: 1s),
+        () => visit("Gus", "/jobs", delay: 1050ms, patience: 1s),
+        () => visit("Hal", "/maps", delay: 1100ms, patience: 1s),
+        () => visit("Ida", "/tips", delay: 1150ms, patience: 1s),
       )
     )
   }

@@ -14,5 +14,12 @@ test "the demo tells its story" {
     "origin: fetching /shop",
     "Ed times out",
     "origin: nobody wants /shop now",
+    "origin: fetching /arts",
+    "origin: fetching /jobs",
+    "Ida is told that the proxy is overloaded",
+    "origin: fetching /maps",
+    "Flo gets /arts, late edition",
+    "Gus gets /jobs, late edition",
+    "Hal gets /maps, late edition",
   ]
 }

@@ -1,6 +1,7 @@
 // A caching proxy whose clients are tasks. However many of them miss the cache at once, the origin
-// server is asked once.
-import singleflight { Actions, Attempt, Completion, Coordinator, Outcome, Ticket, Work }
+// server is asked once. With limits, only so many pages are fetched at a time, and a client that
+// finds no room in the queue gets `:overloaded`.
+import singleflight { Actions, Attempt, Completion, Coordinator, Limits, Outcome, Ticket, Work }
 import tasks { Notify }
 
 pub port Origin {
@@ -24,7 +25,8 @@ pub fn get(path: Str, patience: Duration) -> Reply {
 
   waiting = Waiting { ticket }
 
-  // Each client keeps its own timer, so nothing here has to call `tick`.
+  // Each client keeps its own timer, so nothing here has to call `tick`. When it runs out,
+  // `collect` reports the time, which starts queued work in any place that the client has freed.
   _ = wake.wait_until(patience, () => Proxy.has_reply(ticket))
   reply = Proxy.collect(ticket)
   waiting.cancel_cleanup()
@@ -79,14 +81,14 @@ pub data Job { work: Work<Text>, abandoned: Notify }
 
 // A waiter is the Notify that wakes its client.
 pub type State {
-  flights: Coordinator<Text, Notify, Text, FetchError> = Coordinator.new(),
+  flights: Coordinator<Text, Notify, Text, FetchError>,
   cache: Map<Text, Frozen<Text>> = Map(),
   unstarted: Deque<Job> = Deque(),
   wanted: Map<Attempt, Notify> = Map(),
   replies: Map<Ticket, Reply> = Map(),
 }
 
-pub fn State.new() -> State { State {} }
+pub fn State.new(limits: Limits? = none) -> State { State { flights: Coordinator.new(limits) } }
 
 fn State.carry_out(edit self, take actions: Actions<Text, Notify, Text, FetchError>) {
   for work in actions.abandon {

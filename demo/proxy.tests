@@ -102,7 +102,11 @@ test "neither a failure nor a page that was purged on its way is cached" {
   })
 }
 
-test "whatever fails, each client gets one reply about its own page, and nothing is left over" {
+// No limits, a queue that's never full, and one that soon is.
+fn each_limits() -> Limits? { each(none, Limits(work: 1), Limits(work: 1, queue: 0)) }
+
+test "whatever fails, each client gets one reply about its own page, and nothing is left over"
+    with Proxy = State.new(each_limits()) {
   simulate(() => serve(() => tasks.each_index(6, _ => {
     path = sim.one_of(["/a", "/b"])
     _ = tasks.sleep(Sim.below(4) * 500ms)
@@ -112,6 +116,7 @@ test "whatever fails, each client gets one reply about its own page, and nothing
   })))
 
   expect Proxy.flights.waiter_count() == 0 and Proxy.flights.work_count() == 0
+  expect Proxy.flights.queued_count() == 0
   expect Proxy.replies.is_empty() and Proxy.wanted.is_empty()
 }
 
@@ -164,7 +169,7 @@ test "a purged fetch isn't cached, even if it ends while a newer one is under wa
 }
 
 test "whatever fails, nobody gets a page that was purged before they asked"
-    with Origin = NewsOrigin {} {
+    with Origin = NewsOrigin {}, Proxy = State.new(each_limits()) {
   simulate(() => serve(() => tasks.each_index(4, _ => {
     for _ in 0..2 {
       _ = tasks.sleep(Sim.below(4) * 400ms)
@@ -209,6 +214,17 @@ fn get_until_stopped(path: Str, lifetime: Duration) {
       () => if tasks.sleep(lifetime) is :woke { panic("the client has a bug") },
     )
   ) catch tasks.StopReport(_) {}
+}
+
+test "a fetch that panics gives up its place"
+    with Bugs = BugPlan.new([true]), Origin = BuggyOrigin {}, Proxy = State.new(Limits(work: 1)) {
+  sim.allow_panics(1)
+  replies = serve(() => tasks.map_index(2, n => {
+    _ = tasks.sleep(n * 100ms)
+    get("/{n}", 1m)
+  }))
+
+  expect replies == [:failed(Frozen.of(:no_answer)), :ok(Frozen.of("/1"))]
 }
 
 test "a fetch that panics fails its clients, and the next client asks again"
@@ -298,4 +314,31 @@ fn waits_for(clients: Int, habits: Habits) -> Int {
 test "however clients share pages and leave, wakes grow no faster than clients" (habits: Habits) {
   sim.set_max_delay(0ms)
   expect waits_for(240, habits) <= 4 * waits_for(60, habits)
+}
+
+test "a cold cache fetches a few pages at a time, and tells the overflow at once"
+    with Proxy = State.new(Limits(work: 2, queue: 3)) {
+  sim.set_max_delay(0ms)
+  began = Clock.monotonic()
+  ends = serve(() => tasks.map_index(50, n => (get("/{n}", 1m), Clock.monotonic() - began)))
+  served = ends.filter(end => end.0 is :ok(_))
+  expect served.map(end => end.1).sorted() == [1s, 1s, 2s, 2s, 3s]
+  expect ends.count(end => end == (:overloaded, 0s)) == 45
+  expect Origin.fetch.calls.size == 5
+}
+
+test "a client that gives up passes its place on, and one that gives up in the queue costs no fetch"
+    with Proxy = State.new(Limits(work: 1)) {
+  sim.set_max_delay(0ms)
+  began = Clock.monotonic()
+  replies = serve(
+    () => tasks.map([(0ms, 300ms), (10ms, 100ms), (20ms, 5s)], ((delay, patience)) => {
+      _ = tasks.sleep(delay)
+      get("/{delay.ms()}", patience)
+    })
+  )
+
+  expect replies == [:timed_out, :timed_out, :ok(Frozen.of("/20"))]
+  expect Origin.fetch.calls.map(call => call.args.path) == ["/0", "/20"]
+  expect Clock.monotonic() - began == 1300ms
 }
