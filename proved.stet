@@ -1,6 +1,7 @@
 // Laws about several calls. This file is only here for its proofs, and users can't import it.
 import ./singleflight {
-  Attempt, Coordinator, Delivery, Event, Ticket, Work, attempt_count, one_if, outcome_count,
+  Attempt, Coordinator, Delivery, Event, Limits, Ticket, Work, attempt_count, one_if, outcome_count,
+  request_in,
 }
 
 pub type Flights = Coordinator<Text, Text, Text, Text>
@@ -25,25 +26,29 @@ pub spec fn History.accounts_for_waiters(self) -> Bool {
   }
 }
 
-// No attempt is started or abandoned twice. One that's under way was started, and never abandoned.
+// No attempt is started or abandoned twice, and only one that was started is abandoned. One that's
+// under way was started, and never abandoned.
 pub spec fn History.accounts_for_work(self) -> Bool {
   every attempt: Attempt {
-    attempt_count(@started, attempt) <= one_if(@flights.has_started(attempt))
+    attempt_count(@started, attempt) <= one_if(not @flights.is_yet_to_start(attempt))
       and attempt_count(@abandoned, attempt) + one_if(@flights.is_running(attempt))
         <= attempt_count(@started, attempt)
   }
 }
 
-pub fn replay(reports: [(Report, MonotonicTime)]) -> History {
+pub fn replay(limits: Limits?, reports: [(Report, MonotonicTime)]) -> History {
   claim result.accounts_for_waiters() and result.accounts_for_work()
-  claim result.tickets.size == reports.count(report => report.0 is :request(_, _, _))
+  claim result.tickets.size == reports.count(report => request_in(report.0) is not none)
+  claim result.flights.given_limits() == limits and result.flights.keeps_limits()
 
-  var history = History { flights: Flights.new() }
+  var history = History { flights: Flights.new(limits) }
   for done, (event, now) in reports {
     // Each step keeps both accounts straight.
     invariant history.accounts_for_waiters()
     invariant history.accounts_for_work()
-    invariant history.tickets.size == reports[..done].count(report => report.0 is :request(_, _, _))
+    invariant history.tickets.size
+      == reports[..done].count(report => request_in(report.0) is not none)
+    invariant history.flights.given_limits() == limits and history.flights.keeps_limits()
 
     step = history.flights.step(event, now)
     history.flights = step.next
@@ -56,8 +61,12 @@ pub fn replay(reports: [(Report, MonotonicTime)]) -> History {
   history
 }
 
-// Unless a key is invalidated, its work is never under way twice at once.
-pub fn replay_without_invalidating(key: Text, reports: [(Report, MonotonicTime)]) -> Flights {
+// Unless a key is invalidated, it never has two pieces of work at once, under way or queued.
+pub fn replay_without_invalidating(
+  limits: Limits?,
+  key: Text,
+  reports: [(Report, MonotonicTime)],
+) -> Flights {
   require reports.all(report => report.0 != :invalidate(key))
   claim every first: Attempt {
     every second: Attempt {
@@ -65,11 +74,11 @@ pub fn replay_without_invalidating(key: Text, reports: [(Report, MonotonicTime)]
     }
   }
 
-  var flights = Flights.new()
+  var flights = Flights.new(limits)
   for (event, now) in reports {
-    // The key's only work is its current work.
+    // The key's only work is its open work.
     invariant every attempt: Attempt {
-      if flights.key_of(attempt) == key { flights.current_attempt(key) == attempt }
+      if flights.key_of(attempt) == key { flights.open_work(key) == attempt }
     }
 
     flights = flights.step(event, now).next
@@ -78,31 +87,32 @@ pub fn replay_without_invalidating(key: Text, reports: [(Report, MonotonicTime)]
   flights
 }
 
-// Whether every request for this key since `earlier` is waiting for work that began since then too.
+// Whether every request for this key since `earlier` is waiting for work that hadn't started by
+// then.
 pub spec fn waits_for_newer_work(flights: Flights, key: Text, earlier: Flights) -> Bool {
   every ticket: Ticket {
     if flights.wait_of(ticket) is some(wait) and flights.key_of(wait.attempt) == key {
-      earlier.has_issued(ticket) or not earlier.has_started(wait.attempt)
+      earlier.has_issued(ticket) or earlier.is_yet_to_start(wait.attempt)
     }
   }
 }
 
-// Once a key is invalidated, the work that its requests join is newer than that, whatever happens.
+// Once a key is invalidated, its requests only join work that starts after that, whatever happens.
 pub fn invalidate_then_replay(
   flights: Flights,
   key: Text,
   now: MonotonicTime,
   reports: [(Report, MonotonicTime)],
 ) -> Flights {
-  claim if result.current_attempt(key) is some(attempt) { not flights.has_started(attempt) }
+  claim if result.open_work(key) is some(attempt) { flights.is_yet_to_start(attempt) }
   claim waits_for_newer_work(result, key, flights)
 
   var later = flights.step(:invalidate(key), now).next
   for (event, time) in reports {
-    // Only work that has just been started can become current.
-    invariant if later.current_attempt(key) is some(attempt) { not flights.has_started(attempt) }
+    // Only work that is new can become open.
+    invariant if later.open_work(key) is some(attempt) { flights.is_yet_to_start(attempt) }
     invariant every attempt: Attempt {
-      if flights.has_started(attempt) { later.has_started(attempt) }
+      if flights.has_created(attempt) { later.has_created(attempt) }
     }
 
     invariant waits_for_newer_work(later, key, flights)
@@ -113,19 +123,19 @@ pub fn invalidate_then_replay(
   later
 }
 
-// Work that has completed or been abandoned is never under way again.
+// Work that has completed, or been abandoned or dropped, is never under way or queued again.
 pub fn replay_from(flights: Flights, reports: [(Report, MonotonicTime)]) -> Flights {
   claim every attempt: Attempt {
-    if flights.has_started(attempt) and not flights.is_running(attempt) {
-      not result.is_running(attempt)
+    if flights.has_created(attempt) and flights.key_of(attempt) is none {
+      result.key_of(attempt) is none
     }
   }
 
   var later = flights
   for (event, now) in reports {
     invariant every attempt: Attempt {
-      if flights.has_started(attempt) and not flights.is_running(attempt) {
-        later.has_started(attempt) and not later.is_running(attempt)
+      if flights.has_created(attempt) and flights.key_of(attempt) is none {
+        later.has_created(attempt) and later.key_of(attempt) is none
       }
     }
 
@@ -135,8 +145,9 @@ pub fn replay_from(flights: Flights, reports: [(Report, MonotonicTime)]) -> Flig
   later
 }
 
-// After any report, a request at that same time joins the key's current attempt, and starts work
-// only if there's none.
+// After any report, a request at that same time joins the key's current attempt, and starts
+// nothing. If there's none, it joins no work that's under way, and starts its own unless there are
+// limits.
 pub fn request_joins_current(
   flights: Flights,
   event: Report,
@@ -157,7 +168,9 @@ pub fn request_joins_current(
         and asked.ticket is some(ticket)
         and asked.next.wait_of(ticket)?.attempt == attempt
     } else {
-      asked.actions.start.size == 1
+      asked.ticket is some(ticket)
+        and not (asked.next.wait_of(ticket) is some(wait) and later.is_running(wait.attempt))
+        and (flights.given_limits() is not none or asked.actions.start.size == 1)
     }
   )
 }

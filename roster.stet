@@ -67,11 +67,30 @@ pub type Roster<K: Key + Copy + Owned, W: Owned> {
   claim every timer in @timers.entries() {
     @waits.get(timer.key.1) is some(wait) and wait.deadline == timer.key.0
   }
+  // Queued work is counted, and is always open to requests.
+  claim @queued_count == @flights.values().count(flight => flight.is_queued)
+  claim every attempt, flight in @flights {
+    if flight.is_queued { @open.get(flight.key) == attempt }
+  }
+  // The queue is exactly the waiters of queued work.
+  claim @queue.is_valid()
+  claim every ticket, wait in @waits {
+    if @flights.get(wait.attempt) is some(flight) and flight.is_queued {
+      @queue.has(turn(wait.priority, wait.attempt, ticket))
+    }
+  }
+  claim every entry in @queue.entries() {
+    @waits.get(entry.key.2) is some(wait)
+      and entry.key == turn(wait.priority, wait.attempt, entry.key.2)
+      and @flights.get(wait.attempt) is some(flight)
+      and flight.is_queued
+  }
 
 pub fn Roster.new() -> Roster<K, W> {
   claim every ticket: Ticket { result.wait_of(ticket) is none }
   claim every attempt: Attempt { result.key_of(attempt) is none }
   claim result.next_ticket == Ticket(0) and result.next_attempt == Attempt(0)
+  claim result.work_count() == 0 and result.queued_count == 0
 
   Roster {
     waits: Map(),
@@ -146,7 +165,7 @@ pub fn Roster.join(
   spec is_new = (old self).open_work(key) is none
 
   claim result.0 == old @next_ticket and Int(@next_ticket) == Int(old @next_ticket) + 1
-  claim result.1 == if is_new { some(Work { attempt: joins, key }) } else { none }
+  claim result.1 == if is_new and may_start { some(Work { attempt: joins, key }) } else { none }
   claim Int(@next_attempt) == Int(old @next_attempt) + if is_new { 1 } else { 0 }
   claim identical(
     @wait_of(result.0),
@@ -163,6 +182,14 @@ pub fn Roster.join(
   claim every other: K {
     @open_work(other) == if other == key { some(joins) } else { (old self).open_work(other) }
   }
+
+  claim every other: Attempt {
+    @is_queued(other)
+      == if is_new and other == joins { not may_start } else { (old self).is_queued(other) }
+  }
+
+  claim @work_count() == (old self).work_count() + if is_new and may_start { 1 } else { 0 }
+  claim @queued_count == old @queued_count + if is_new and not may_start { 1 } else { 0 }
 
   ticket = @issue_ticket()
   joined = @open.get(key)
@@ -185,10 +212,36 @@ pub fn Roster.join(
 // Starts the work that's first in the queue, and returns it.
 pub fn Roster.start_next(edit self) -> Work<K> {
   proved require @queued_count > 0
+  claim (old self).is_queued(result.attempt) and @key_of(result.attempt) == result.key
+  claim @open_work(result.key) == result.attempt
+  claim every other: Attempt {
+    @is_queued(other) == (other != result.attempt and (old self).is_queued(other))
+  }
+
+  claim every other: Attempt {
+    if @is_queued(other) { @outranks(result.attempt, other) }
+  }
+
+  claim @has_same_waits_as(old self)
+  claim @queued_count == old @queued_count - 1 and @work_count() == (old self).work_count() + 1
 
   (_, attempt, _) = @queue.first()?.key else never
   edit flight = @flights[attempt]
   for ticket in flight.tickets {
+    invariant @queue.is_valid()
+    invariant every entry in @queue.entries() {
+      @waits.get(entry.key.2) is some(wait)
+        and entry.key == turn(wait.priority, wait.attempt, entry.key.2)
+        and (old self).is_queued(wait.attempt)
+        and (wait.attempt != attempt or _rest.has(entry.key.2))
+    }
+
+    invariant every other, wait in @waits {
+      if wait.attempt != attempt and (old self).is_queued(wait.attempt) {
+        @queue.has(turn(wait.priority, wait.attempt, other))
+      }
+    }
+
     _ = @queue.remove(turn(@waits[ticket].priority, attempt, ticket))
   }
 
@@ -206,15 +259,14 @@ pub fn Roster.leave(edit self, ticket: Ticket) -> (W, Work<K>?) {
     @is_waiting(other) == (other != ticket and (old self).is_waiting(other))
   }
 
-  claim @has_only_shrunk_since(old self)
+  claim @has_only_shrunk_since(old self) and @has_started_nothing_since(old self)
   claim if result.1 is some(work) {
     (old self).key_of(work.attempt) == work.key
       and (old self).wait_of(ticket)?.attempt == work.attempt
   }
 
   claim every other: Attempt {
-    (result.1?.attempt == other)
-      == ((old self).key_of(other) is not none and @key_of(other) is none)
+    (result.1?.attempt == other) == ((old self).is_running(other) and @key_of(other) is none)
   }
 
   claim @waiter_count() == (old self).waiter_count() - 1
@@ -249,6 +301,17 @@ fn Flight.remove(edit self, ticket: Ticket) {
 
 // Closes the key's work to new requests, if it has started. Queued work has read nothing stale.
 pub fn Roster.invalidate(edit self, key: K) {
+  claim every other: K {
+    @open_work(other)
+      == if other == key
+          and (old self).open_work(key) is some(attempt)
+          and not (old self).is_queued(attempt) {
+            none
+          } else {
+            (old self).open_work(other)
+          }
+  }
+
   if @open.get(key) is some(attempt) and not @is_queued(attempt) { @open.swap_remove(key) }
 }
 
@@ -265,12 +328,31 @@ fn numbers_ran_out() -> never { panic("2^63 requests were made") }
 
 pub spec fn Roster.wait_of(self, ticket: Ticket) -> Wait<W>? { @waits.get(ticket) }
 
-// Returns an attempt's key, or none if it isn't under way.
+// Returns an attempt's key, or none if it's neither under way nor queued.
 pub spec fn Roster.key_of(self, attempt: Attempt) -> K? { @flights.get(attempt)?.key }
+
+pub spec fn Roster.is_running(self, attempt: Attempt) -> Bool {
+  @key_of(attempt) is not none and not @is_queued(attempt)
+}
+
+// Whether one piece of work should start before another. It has a waiter with a higher priority
+// than all of the other's, or with as high a priority if it was asked for first.
+pub spec fn Roster.outranks(self, first: Attempt, second: Attempt) -> Bool {
+  opaque
+  any urgent: Ticket {
+    @wait_of(urgent) is some(best) and best.attempt == first and every other: Ticket {
+      if @wait_of(other) is some(wait) and wait.attempt == second {
+        best.priority > wait.priority or (best.priority == wait.priority and first < second)
+      }
+    }
+  }
+}
 
 pub spec fn Roster.tickets(self) -> [Ticket] { @waits.keys() }
 
-pub spec fn Roster.attempts(self) -> [Attempt] { @flights.keys() }
+pub spec fn Roster.attempts(self, is_queued: Bool) -> [Attempt] {
+  @flights.keys().filter(attempt => @is_queued(attempt) == is_queued)
+}
 
 // Waiters and work may have gone, but what remains is as it was, and nothing has been added.
 pub spec fn Roster.has_only_shrunk_since(self, before: Roster<K, W>) -> Bool {
@@ -292,7 +374,25 @@ pub spec fn Roster.has_only_shrunk_since(self, before: Roster<K, W>) -> Bool {
     }
 }
 
-// Work is under way exactly when somebody is waiting for it.
+// The work that remains is queued or under way as it was.
+pub spec fn Roster.has_started_nothing_since(self, before: Roster<K, W>) -> Bool {
+  @work_count() <= before.work_count()
+    and @queued_count <= before.queued_count
+    and every attempt: Attempt {
+      @is_queued(attempt) == (before.is_queued(attempt) and @key_of(attempt) is not none)
+    }
+}
+
+// Work may have started, but nothing else has changed.
+pub spec fn Roster.has_same_waits_as(self, before: Roster<K, W>) -> Bool {
+  @next_ticket == before.next_ticket
+    and @next_attempt == before.next_attempt
+    and identical(@waits, before.waits)
+    and identical(@open, before.open)
+    and every attempt: Attempt { @key_of(attempt) == before.key_of(attempt) }
+}
+
+// Work is under way or queued exactly when somebody is waiting for it.
 pub proof fn work_is_wanted<K: Key + Copy + Owned, W: Owned>(
   roster: Roster<K, W>,
   attempt: Attempt,

@@ -6,16 +6,50 @@ pub type Wait<W: Owned> = roster.Wait<W>
 
 pub spec fn Coordinator.wait_of(self, ticket: Ticket) -> Wait<W>? { @roster.wait_of(ticket) }
 
-// Returns an attempt's key, or none if it isn't under way.
+// Returns an attempt's key, or none if it's neither under way nor queued.
 pub spec fn Coordinator.key_of(self, attempt: Attempt) -> K? { @roster.key_of(attempt) }
 
 pub spec fn Coordinator.has_issued(self, ticket: Ticket) -> Bool { ticket < @roster.next_ticket }
 
-pub spec fn Coordinator.has_started(self, attempt: Attempt) -> Bool {
+// Attempts are numbered in the order that they're first asked for.
+pub spec fn Coordinator.has_created(self, attempt: Attempt) -> Bool {
   attempt < @roster.next_attempt
 }
 
-pub spec fn Coordinator.is_running(self, attempt: Attempt) -> Bool { @key_of(attempt) is not none }
+pub spec fn Coordinator.is_queued(self, attempt: Attempt) -> Bool { @roster.is_queued(attempt) }
+
+pub spec fn Coordinator.is_running(self, attempt: Attempt) -> Bool { @roster.is_running(attempt) }
+
+// This is false of all work that has started, and of queued work that was dropped.
+pub spec fn Coordinator.is_yet_to_start(self, attempt: Attempt) -> Bool {
+  @is_queued(attempt) or not @has_created(attempt)
+}
+
+// The key's work that's queued, or is under way and hasn't been invalidated.
+pub spec fn Coordinator.open_work(self, key: K) -> Attempt? { @roster.open_work(key) }
+
+// The key's open work, unless that has ended by a later state.
+spec fn Coordinator.open_work_left_in(self, later: Coordinator<K, W, R, F>, key: K) -> Attempt? {
+  if @open_work(key) is some(attempt) and later.key_of(attempt) is not none {
+    attempt
+  } else {
+    none
+  }
+}
+
+pub spec fn Coordinator.given_limits(self) -> Limits? { @limits }
+
+// Neither limit is exceeded, and no place is free while work is queued.
+pub spec fn Coordinator.keeps_limits(self) -> Bool {
+  limits = @limits else return @queued_count() == 0
+  @work_count() <= limits.work
+    and (@queued_count() == 0 or @work_count() == limits.work)
+    and if limits.queue is some(room) { @queued_count() <= room }
+}
+
+spec fn Coordinator.is_at_both_limits(self) -> Bool {
+  @limits is some(limits) and @work_count() == limits.work and limits.queue == @queued_count()
+}
 
 // Whether an attempt has a waiter who still has time.
 pub spec fn Coordinator.is_wanted(self, attempt: Attempt, now: MonotonicTime) -> Bool {
@@ -26,7 +60,30 @@ pub spec fn Coordinator.is_wanted(self, attempt: Attempt, now: MonotonicTime) ->
 
 // The work that a request at this time should join.
 pub spec fn Coordinator.joinable(self, key: K, now: MonotonicTime) -> Attempt? {
-  if @current_attempt(key) is some(attempt) and @is_wanted(attempt, now) { attempt } else { none }
+  if @open_work(key) is some(attempt) and @is_wanted(attempt, now) { attempt } else { none }
+}
+
+pub spec data Request<K: Owned, W: Owned> {
+  key: K,
+  waiter: W,
+  deadline: MonotonicTime?,
+  priority: Int,
+}
+
+// Returns either kind of request, and none for any other event.
+pub spec fn request_in<K: Owned, W: Owned, R: Owned, F: Owned>(
+  event: Event<K, W, R, F>,
+) -> Request<K, W>? {
+  match event {
+    :request(key, waiter, deadline) => Request { key, waiter, deadline, priority: 0 }
+    :request_with_priority(key, waiter, deadline, priority) => Request {
+      key,
+      waiter,
+      deadline,
+      priority,
+    }
+    :complete(_, _) | :cancel(_) | :invalidate(_) | :tick => none
+  }
 }
 
 // Returns the key of a request that still has time, and none for any other event.
@@ -34,7 +91,8 @@ spec fn timely_request<K: Copy + Owned, W: Owned, R: Owned, F: Owned>(
   event: Event<K, W, R, F>,
   now: MonotonicTime,
 ) -> K? {
-  if event is :request(key, _, deadline) and not has_passed(deadline, now) { key } else { none }
+  request = try request_in(event)
+  if has_passed(request.deadline, now) { none } else { request.key }
 }
 
 pub spec fn one_if(condition: Bool) -> Int {
@@ -56,14 +114,15 @@ spec fn has_passed(deadline: MonotonicTime?, now: MonotonicTime) -> Bool {
   deadline is some(time) and time <= now
 }
 
-spec fn ends<K: Owned, W: Owned, R: Owned, F: Owned>(
+spec fn Coordinator.ends(
+  self,
   ticket: Ticket,
   wait: Wait<W>,
   event: Event<K, W, R, F>,
   now: MonotonicTime,
 ) -> Bool {
   has_passed(wait.deadline, now)
-    or (event is :complete(attempt, _) and attempt == wait.attempt)
+    or (event is :complete(attempt, _) and attempt == wait.attempt and @is_running(attempt))
     or (event is :cancel(canceled) and canceled == ticket)
 }
 
@@ -94,6 +153,27 @@ spec fn is_right_outcome<K: Owned, W: Owned, R: Owned, F: Owned>(
 
 pub spec fn Coordinator.is_overdue(self, ticket: Ticket, now: MonotonicTime) -> Bool {
   @roster.wait_of(ticket) is some(wait) and has_passed(wait.deadline, now)
+}
+
+spec fn Coordinator.has_overdue(self, now: MonotonicTime) -> Bool {
+  any ticket: Ticket { @is_overdue(ticket, now) }
+}
+
+// Whether a request for this key would find work to join, and no free place to fill.
+spec fn Coordinator.is_only_joining(self, key: K, now: MonotonicTime) -> Bool {
+  @open_work(key) is not none and @keeps_limits() and not @has_overdue(now)
+}
+
+// Whether each of an attempt's waiters is either overdue or the one that cancels.
+spec fn Coordinator.are_all_leaving(
+  self,
+  attempt: Attempt,
+  canceled: Ticket,
+  now: MonotonicTime,
+) -> Bool {
+  every ticket: Ticket {
+    if @wait_of(ticket)?.attempt == attempt { ticket == canceled or @is_overdue(ticket, now) }
+  }
 }
 
 // Whether one ticket's outcome belongs ahead of another's. Waiters who were overdue come first, by
@@ -142,7 +222,6 @@ spec fn only_departures<K: Key + Copy + Owned, W: Owned, R: Owned, F: Owned>(
   actions: Actions<K, W, R, F>,
 ) -> Bool {
   after.has_only_shrunk_since(before)
-    and actions.start.is_empty()
     and (every ticket: Ticket {
       outcome_count(actions.deliver, ticket)
         == one_if(before.is_waiting(ticket) and not after.is_waiting(ticket))
@@ -159,12 +238,79 @@ spec fn abandons_what_ended<K: Key + Copy + Owned, W: Owned>(
 ) -> Bool {
   (every work in abandon { before.key_of(work.attempt) == work.key }) and every attempt: Attempt {
     attempt_count(abandon, attempt)
-      == one_if(before.key_of(attempt) is not none and after.key_of(attempt) is none)
+      == one_if(before.is_running(attempt) and after.key_of(attempt) is none)
   }
 }
 
-// The overdue waiters have timed out, any work that this left unwanted is abandoned, and that's
-// all.
+// A request that has time left joins its key's open work if that's still wanted, and otherwise
+// waits for new work. It's refused only if it needs new work and both limits have been reached.
+spec fn is_placed_rightly<K: Key + Copy + Owned, W: Owned, R: Owned, F: Owned>(
+  before: Coordinator<K, W, R, F>,
+  after: Coordinator<K, W, R, F>,
+  request: Request<K, W>,
+  ticket: Ticket,
+  now: MonotonicTime,
+) -> Bool {
+  joinable = before.joinable(request.key, now)
+  wait = after.wait_of(ticket)
+    else return has_passed(request.deadline, now)
+      or (joinable is none and after.is_at_both_limits())
+
+  not has_passed(request.deadline, now)
+    and identical(wait.waiter, request.waiter)
+    and wait.deadline == request.deadline
+    and wait.priority == request.priority
+    and after.open_work(request.key) == wait.attempt
+    and after.key_of(wait.attempt) == request.key
+    and if joinable is some(attempt) {
+      wait.attempt == attempt
+    } else {
+      not before.has_created(wait.attempt)
+    }
+}
+
+// The starts are just the work that's newly under way, each as its key's current attempt. They're
+// listed most urgent first, outrank all that's still queued, and leave no place free for that.
+spec fn fills_places<K: Key + Copy + Owned, W: Owned, R: Owned, F: Owned>(
+  before: Coordinator<K, W, R, F>,
+  after: Coordinator<K, W, R, F>,
+  start: [Work<K>],
+) -> Bool {
+  after.limits == before.limits
+    and after.keeps_limits()
+    and (every attempt: Attempt {
+      if after.is_queued(attempt) { before.is_yet_to_start(attempt) }
+    })
+    and (every attempt: Attempt {
+      attempt_count(start, attempt)
+        == one_if(after.is_running(attempt) and not before.is_running(attempt))
+    })
+    and (every work in start {
+      before.is_yet_to_start(work.attempt)
+        and after.is_running(work.attempt)
+        and after.open_work(work.key) == work.attempt
+        and any ticket: Ticket { after.wait_of(ticket)?.attempt == work.attempt }
+    })
+    and starts_in_order(after.roster, start)
+}
+
+spec fn starts_in_order<K: Key + Copy + Owned, W: Owned>(
+  after: Roster<K, W>,
+  start: [Work<K>],
+) -> Bool {
+  opaque
+  (every j in 0..start.size {
+    every i in 0..j { after.outranks(start[i].attempt, start[j].attempt) }
+  })
+    and every work in start {
+      every other: Attempt {
+        if after.is_queued(other) { after.outranks(work.attempt, other) }
+      }
+    }
+}
+
+// The overdue waiters have timed out, any work that this left unwanted is abandoned or dropped, and
+// that's all, apart from what may have started.
 spec fn only_time_passed<K: Key + Copy + Owned, W: Owned, R: Owned, F: Owned>(
   before: Coordinator<K, W, R, F>,
   after: Coordinator<K, W, R, F>,
@@ -173,6 +319,7 @@ spec fn only_time_passed<K: Key + Copy + Owned, W: Owned, R: Owned, F: Owned>(
 ) -> Bool {
   only_departures(before.roster, after.roster, actions)
     and abandons_what_ended(before.roster, after.roster, actions.abandon)
+    and (every work in actions.abandon { not before.is_wanted(work.attempt, now) })
     and (every delivery in actions.deliver { delivery.outcome is :timed_out })
     and before.is_in_order(actions.deliver, now)
     and before.abandons_in_order(actions.abandon, now)

@@ -64,6 +64,9 @@ LimitError is Shown {
 }
 
 pub fn Limits.new(work: Int, queue: Int? = none) -> Limits fails LimitError {
+  claim fails == (work < 1 or (queue is some(room) and room < 0))
+  claim if succeeds { result.work == work and result.queue == queue }
+
   if work < 1 { fail :work_below_one }
   if queue is some(room) and room < 0 { fail :queue_below_zero }
   Limits { work, queue }
@@ -74,6 +77,15 @@ pub type Coordinator<K: Key + Copy + Owned, W: Owned, R: Owned, F: Owned> {
   roster: Roster<K, W>,
   limits: Limits?,
 }
+  // This holds even before a call has filled its places, when the queue may be over its own limit.
+  claim if @limits is some(limits) {
+    @roster.work_count() <= limits.work
+      and if limits.queue is some(room) {
+        @roster.work_count() + @roster.queued_count <= limits.work + room
+      }
+  } else {
+    @roster.queued_count == 0
+  }
 
 // Without limits, all work starts as soon as it's asked for.
 pub fn Coordinator.new(limits: Limits? = none) -> Coordinator<K, W, R, F> {
@@ -92,7 +104,56 @@ pub fn Coordinator.request(
   now: MonotonicTime,
   priority: Int = 0,
 ) -> (Ticket, Actions<K, W, R, F>) {
+  spec before = old self
+
+  claim is_placed_rightly(
+    before,
+    self,
+    Request { key, waiter: old waiter, deadline, priority },
+    result.0,
+    now,
+  )
+  claim fills_places(before, self, result.1.start)
+  claim abandons_what_ended(old @roster, @roster, result.1.abandon)
+  claim if before.is_only_joining(key, now) { result.1.start.is_empty() }
+  claim every work in result.1.abandon { not before.is_wanted(work.attempt, now) }
+  claim every ticket: Ticket {
+    outcome_count(result.1.deliver, ticket) + one_if(@is_waiting(ticket))
+      == one_if(before.is_waiting(ticket) or ticket == result.0)
+  }
+
+  claim every delivery in result.1.deliver {
+    if before.wait_of(delivery.ticket) is some(wait) {
+      identical(delivery.waiter, wait.waiter)
+        and has_passed(wait.deadline, now)
+        and delivery.outcome is :timed_out
+    } else {
+      identical(delivery.waiter, old waiter)
+        and if has_passed(deadline, now) {
+          delivery.outcome is :timed_out
+        } else {
+          delivery.outcome is :overloaded
+        }
+    }
+  }
+
+  claim every attempt: Attempt {
+    if before.has_created(attempt) {
+      @key_of(attempt) == if before.is_wanted(attempt, now) { before.key_of(attempt) } else { none }
+    }
+  }
+
+  claim every other: K {
+    @open_work(other)
+      == if other == key and @is_waiting(result.0) {
+        @wait_of(result.0)?.attempt
+      } else {
+        before.open_work_left_in(self, other)
+      }
+  }
+
   var actions = @time_out(now)
+  prove every other: K { @open_work(other) == before.joinable(other, now) }
   if @refusal(key, deadline, now) is some(outcome) {
     ticket = @roster.issue_ticket()
     actions.deliver.push(Delivery { ticket, waiter, outcome })
@@ -118,10 +179,12 @@ pub fn Coordinator.complete(
   spec before = old self
 
   claim only_departures(old @roster, @roster, result)
+  claim fills_places(before, self, result.start)
+  claim result.start.size <= before.queued_count()
   claim every ticket: Ticket {
     @is_waiting(ticket)
       == (before.wait_of(ticket) is some(wait)
-        and wait.attempt != attempt
+        and not (wait.attempt == attempt and before.is_running(attempt))
         and not has_passed(wait.deadline, now))
   }
 
@@ -135,18 +198,22 @@ pub fn Coordinator.complete(
 
   claim before.is_in_order(result.deliver, now)
   claim before.abandons_in_order(result.abandon, now)
-  claim not @is_running(attempt) by { roster.work_is_wanted(@roster, attempt) }
+  claim before.is_queued(attempt) or @key_of(attempt) is none
+
   claim every other: Attempt {
-    other == attempt or @is_running(other) == before.is_wanted(other, now)
+    other == attempt or (@key_of(other) is not none) == before.is_wanted(other, now)
   }
 
-  claim every work in result.abandon { before.key_of(work.attempt) == work.key }
+  claim every work in result.abandon {
+    before.key_of(work.attempt) == work.key and not before.is_wanted(work.attempt, now)
+  }
+
   claim every other: Attempt {
     attempt_count(result.abandon, other)
       == one_if(before.is_running(other) and not before.is_wanted(other, now))
   }
 
-  // A repeated completion, or one from abandoned work, does no more than a tick.
+  // A repeated completion, or one from work that's abandoned or queued, does no more than a tick.
   claim if not before.is_running(attempt) { only_time_passed(before, self, result, now) }
 
   if @roster.is_queued(attempt) { return @tick(now) }
@@ -156,9 +223,14 @@ pub fn Coordinator.complete(
   spec timeouts = actions
   outcome = shared_outcome(completion)
   tickets = @roster.tickets_of(attempt)
+  prove if tickets.size > 0 {
+    @wait_of(tickets[0])?.attempt == attempt and before.is_running(attempt)
+  }
+
   for done, ticket in tickets {
     invariant only_departures(old @roster, @roster, actions)
     invariant @roster.has_only_shrunk_since(on_time)
+    invariant @roster.has_started_nothing_since(old @roster)
     invariant actions.abandon == timeouts.abandon
     invariant every other: Ticket {
       @is_waiting(other) == (on_time.is_waiting(other) and not tickets[..done].has(other))
@@ -185,6 +257,12 @@ pub fn Coordinator.complete(
     actions.deliver.push(Delivery { ticket, waiter, outcome })
   }
 
+  prove @key_of(attempt) is none by { roster.work_is_wanted(@roster, attempt) }
+  prove every ticket: Ticket {
+    @is_waiting(ticket)
+      == (on_time.is_waiting(ticket) and on_time.wait_of(ticket)?.attempt != attempt)
+  }
+
   actions.start = @fill_places()
   actions
 }
@@ -195,6 +273,9 @@ pub fn Coordinator.cancel(edit self, ticket: Ticket, now: MonotonicTime) -> Acti
 
   claim only_departures(old @roster, @roster, result)
   claim abandons_what_ended(old @roster, @roster, result.abandon)
+  claim fills_places(before, self, result.start)
+  claim result.start.size <= before.queued_count()
+  claim every work in result.abandon { before.are_all_leaving(work.attempt, ticket, now) }
   claim every other: Ticket {
     @is_waiting(other)
       == (other != ticket and before.is_waiting(other) and not before.is_overdue(other, now))
@@ -220,6 +301,14 @@ pub fn Coordinator.cancel(edit self, ticket: Ticket, now: MonotonicTime) -> Acti
     @give_up(ticket, :canceled, edit actions)
   }
 
+  prove only_departures(old @roster, @roster, actions)
+  prove abandons_what_ended(old @roster, @roster, actions.abandon)
+  prove every work in actions.abandon { @key_of(work.attempt) is none }
+  prove every work in actions.abandon { before.are_all_leaving(work.attempt, ticket, now) }
+  prove @roster.has_started_nothing_since(old @roster)
+  prove before.is_in_order(actions.deliver, now)
+  prove before.abandons_in_order(actions.abandon, now)
+
   actions.start = @fill_places()
   actions
 }
@@ -227,8 +316,36 @@ pub fn Coordinator.cancel(edit self, ticket: Ticket, now: MonotonicTime) -> Acti
 // Makes the next request for this key start afresh. Those who are already waiting stay with their
 // work, and get its result. Work that's still queued isn't affected.
 pub fn Coordinator.invalidate(edit self, key: K, now: MonotonicTime) -> Actions<K, W, R, F> {
+  spec before = old self
+
+  claim fills_places(before, self, result.start)
+  claim abandons_what_ended(old @roster, @roster, result.abandon)
+  claim every other: K {
+    @open_work(other)
+      == if other == key and before.current_attempt(key) is not none {
+        none
+      } else {
+        before.open_work_left_in(self, other)
+      }
+  }
+
   var actions = @time_out(now)
+  prove every other: K { @open_work(other) == before.open_work_left_in(self, other) }
+  prove if @open_work(key) is some(attempt) {
+    @is_queued(attempt) == (before.current_attempt(key) is none)
+  }
+
   @roster.invalidate(key)
+  prove every other: K {
+    @open_work(other)
+      == if other == key and before.current_attempt(key) is not none {
+        none
+      } else {
+        before.open_work_left_in(self, other)
+      }
+  }
+
+  prove @roster.has_started_nothing_since(old @roster)
   actions.start = @fill_places()
   actions
 }
@@ -236,6 +353,13 @@ pub fn Coordinator.invalidate(edit self, key: K, now: MonotonicTime) -> Actions<
 // Reports the time, and nothing else. The waiters whose deadlines have been reached time out,
 // earliest first, and queued work starts in any places that this frees.
 pub fn Coordinator.tick(edit self, now: MonotonicTime) -> Actions<K, W, R, F> {
+  claim terminates
+  claim only_time_passed(old self, self, result, now)
+  claim fills_places(old self, self, result.start)
+  claim every attempt: Attempt {
+    (@key_of(attempt) is not none) == (old self).is_wanted(attempt, now)
+  }
+
   var actions = @time_out(now)
   actions.start = @fill_places()
   actions
@@ -245,7 +369,11 @@ pub fn Coordinator.tick(edit self, now: MonotonicTime) -> Actions<K, W, R, F> {
 fn Coordinator.time_out(edit self, now: MonotonicTime) -> Actions<K, W, R, F> {
   claim terminates
   claim only_time_passed(old self, self, result, now)
-  claim every attempt: Attempt { @is_running(attempt) == (old self).is_wanted(attempt, now) } by {
+  claim @roster.has_started_nothing_since(old @roster)
+  claim if not (old self).has_overdue(now) { identical(self, old self) }
+  claim every attempt: Attempt {
+    (@key_of(attempt) is not none) == (old self).is_wanted(attempt, now)
+  } by {
     roster.work_is_wanted(@roster, attempt)
   }
 
@@ -253,6 +381,9 @@ fn Coordinator.time_out(edit self, now: MonotonicTime) -> Actions<K, W, R, F> {
   while @roster.first_timer() is some((deadline, ticket)) and deadline <= now {
     decreases @waiter_count()
     invariant only_departures(old @roster, @roster, actions)
+    invariant @roster.has_started_nothing_since(old @roster)
+    invariant if not (old self).has_overdue(now) { identical(self, old self) }
+    invariant every work in actions.abandon { not (old self).is_wanted(work.attempt, now) }
     invariant abandons_what_ended(old @roster, @roster, actions.abandon)
     invariant every delivery in actions.deliver { delivery.outcome is :timed_out }
     invariant every other: Ticket {
@@ -287,11 +418,38 @@ fn Coordinator.time_out(edit self, now: MonotonicTime) -> Actions<K, W, R, F> {
 
 // Every report ends with this, so that its own event has a say in what starts.
 fn Coordinator.fill_places(edit self) -> List<Work<K>> {
+  claim @roster.has_same_waits_as(old @roster)
+  claim fills_places(old self, self, result)
+  claim @work_count() == (old self).work_count() + result.size
+  claim @queued_count() == (old self).queued_count() - result.size
+
   var started = List<Work<K>>()
   while @roster.queued_count > 0 and @has_free_place() {
     decreases @roster.queued_count
+    invariant @roster.has_same_waits_as(old @roster)
+    invariant @roster.work_count() == (old @roster).work_count() + started.size
+    invariant @roster.queued_count == (old @roster).queued_count - started.size
+    invariant if @limits is some(limits) { @roster.work_count() <= limits.work }
+    invariant every attempt: Attempt {
+      attempt_count(started, attempt) + one_if(@roster.is_queued(attempt))
+        == one_if((old self).is_queued(attempt))
+    }
+
+    invariant every work in started {
+      (old self).is_queued(work.attempt)
+        and not @roster.is_queued(work.attempt)
+        and @roster.open_work(work.key) == work.attempt
+    }
+
+    invariant starts_in_order(@roster, started)
 
     started.push(@roster.start_next())
+  }
+
+  prove every work in started {
+    any ticket: Ticket { @wait_of(ticket)?.attempt == work.attempt }
+  } by {
+    roster.work_is_wanted(@roster, work.attempt)
   }
 
   started
@@ -342,6 +500,9 @@ pub fn Coordinator.current_attempt(self, key: K) -> Attempt? {
     @key_of(attempt) == key and any ticket: Ticket { @wait_of(ticket)?.attempt == attempt }
   }
 
+  claim result
+    == if @open_work(key) is some(attempt) and @is_running(attempt) { some(attempt) } else { none }
+
   attempt = try @roster.open_work(key)
   if @roster.is_queued(attempt) { none } else { attempt }
 }
@@ -361,7 +522,7 @@ pub fn Coordinator.waiter_count(self) -> Size {
 
 // The number of attempts that are under way.
 pub fn Coordinator.work_count(self) -> Size {
-  spec attempts = @roster.attempts()
+  spec attempts = @roster.attempts(is_queued: false)
 
   // It's the size of a list that has each running attempt once, and no other.
   claim result == attempts.size
@@ -371,7 +532,15 @@ pub fn Coordinator.work_count(self) -> Size {
 }
 
 // The number of pieces of work that are waiting for a place.
-pub fn Coordinator.queued_count(self) -> Size { @roster.queued_count }
+pub fn Coordinator.queued_count(self) -> Size {
+  spec attempts = @roster.attempts(is_queued: true)
+
+  // It's the size of a list that has each queued attempt once, and no other.
+  claim result == attempts.size
+    and every attempt: Attempt { attempts.count_of(attempt) == one_if(@is_queued(attempt)) }
+
+  @roster.queued_count
+}
 
 // Ends a wait before its work has finished. If nobody else wants the work, it's abandoned, or just
 // dropped if it hadn't started.

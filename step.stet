@@ -30,14 +30,15 @@ pub fn Coordinator.step(
   spec reported = old event
   spec actions_taken = result.actions
   spec after = result.next
+  spec new_wait = if result.ticket is some(ticket) { after.wait_of(ticket) } else { none }
 
   claim terminates
 
-  // Only a counter can run out: at 2^63 requests, or at 2^48 deadlines outstanding at once.
+  // Only a counter can run out: at 2^63 requests, or at 2^48 deadlines or queued waiters at once.
   claim never panics except [roster.numbers_ran_out, sorted.SortedMap.count_one_more]
 
   // Each request gets a ticket that's new.
-  claim (result.ticket is not none) == (reported is :request(_, _, _))
+  claim (result.ticket is not none) == (request_in(reported) is not none)
   claim if result.ticket is some(ticket) { not before.has_issued(ticket) }
   claim every ticket: Ticket {
     after.has_issued(ticket) == (before.has_issued(ticket) or result.ticket == ticket)
@@ -56,7 +57,7 @@ pub fn Coordinator.step(
     if before.wait_of(ticket) is some(wait) {
       identical(
         after.wait_of(ticket),
-        if ends(ticket, wait, reported, now) { none } else { some(wait) },
+        if before.ends(ticket, wait, reported, now) { none } else { some(wait) },
       )
     }
   }
@@ -66,9 +67,13 @@ pub fn Coordinator.step(
       identical(delivery.waiter, wait.waiter)
         and is_right_outcome(delivery.outcome, wait, reported, now)
     } else {
-      reported is :request(_, waiter, _)
-        and identical(delivery.waiter, waiter)
-        and delivery.outcome is :timed_out
+      request_in(reported) is some(request)
+        and identical(delivery.waiter, request.waiter)
+        and if has_passed(request.deadline, now) {
+          delivery.outcome is :timed_out
+        } else {
+          delivery.outcome is :overloaded
+        }
     }
   }
 
@@ -76,52 +81,52 @@ pub fn Coordinator.step(
   claim before.is_in_order(actions_taken.deliver, now)
   claim before.abandons_in_order(actions_taken.abandon, now)
 
-  // A request waits for its key's current work, unless it's out of time already.
-  claim if reported is :request(key, waiter, deadline) and result.ticket is some(ticket) {
-    if has_passed(deadline, now) {
-      not after.is_waiting(ticket)
-    } else {
-      after.wait_of(ticket) is some(wait)
-        and identical(wait.waiter, waiter)
-        and wait.deadline == deadline
-        and after.current_attempt(key) == wait.attempt
-        and after.key_of(wait.attempt) == key
-    }
+  // A request joins work, makes new work, is refused or is out of time already.
+  claim if request_in(reported) is some(request) and result.ticket is some(ticket) {
+    is_placed_rightly(before, after, request, ticket, now)
   }
 
-  // A request starts work only if its key has none that's current and still wanted. No other event
-  // starts any, and an attempt's number is always new.
-  claim if timely_request(reported, now) is some(key) and before.joinable(key, now) is none {
-    actions_taken.start.size == 1
-      and actions_taken.start[0].key == key
-      and after.current_attempt(key) == actions_taken.start[0].attempt
-      and not before.has_started(actions_taken.start[0].attempt)
-  } else {
+  claim if request_in(reported) is some(request) and before.is_only_joining(request.key, now) {
     actions_taken.start.is_empty()
   }
 
+  // Nothing else creates work.
   claim every attempt: Attempt {
-    after.has_started(attempt)
-      == (before.has_started(attempt) or actions_taken.start.any(work => work.attempt == attempt))
+    after.has_created(attempt) == (before.has_created(attempt) or new_wait?.attempt == attempt)
   }
 
-  // Work stays current until it ends or its key is invalidated.
-  claim every key: K {
-    if timely_request(reported, now) == key {
-      if before.joinable(key, now) is some(attempt) { after.current_attempt(key) == attempt }
-    } else if reported is :invalidate(invalidated) and invalidated == key {
-      after.current_attempt(key) is none
+  // The limits are kept, and the most urgent work starts in the places that are free.
+  claim fills_places(before, after, actions_taken.start)
+
+  // So whoever waits for the work that starts still has time.
+  claim every ticket: Ticket { not after.is_overdue(ticket, now) }
+
+  // Without limits, a request starts its new work at once, and no other event starts any.
+  claim if before.given_limits() is none {
+    if timely_request(reported, now) is some(key) and before.joinable(key, now) is none {
+      actions_taken.start.size == 1
+        and actions_taken.start[0].key == key
+        and after.current_attempt(key) == actions_taken.start[0].attempt
+        and not before.has_created(actions_taken.start[0].attempt)
     } else {
-      after.current_attempt(key)
-        == if before.current_attempt(key) is some(attempt) and after.is_running(attempt) {
-          some(attempt)
-        } else {
-          none
-        }
+      actions_taken.start.is_empty()
     }
   }
 
-  // Work that ends is abandoned, once, unless it has completed for somebody.
+  // Work stays open to requests until it ends, or its key is invalidated after it has started.
+  claim every key: K {
+    if request_in(reported)?.key == key and new_wait is some(wait) {
+      after.open_work(key) == wait.attempt
+    } else if reported is :invalidate(invalidated)
+        and invalidated == key
+        and before.current_attempt(key) is not none {
+      after.open_work(key) is none
+    } else {
+      after.open_work(key) == before.open_work_left_in(after, key)
+    }
+  }
+
+  // Started work that ends is abandoned, once, unless it has completed for somebody.
   claim every work in actions_taken.abandon { before.key_of(work.attempt) == work.key }
   claim every attempt: Attempt {
     attempt_count(actions_taken.abandon, attempt) == one_if(
@@ -144,12 +149,14 @@ pub fn Coordinator.step(
 
   // Work that has ended never comes back.
   claim every attempt: Attempt {
-    if before.has_started(attempt) and after.is_running(attempt) {
+    if before.has_created(attempt) and after.key_of(attempt) is not none {
       after.key_of(attempt) == before.key_of(attempt)
     }
   }
 
-  claim if reported is :complete(attempt, _) { not after.is_running(attempt) }
+  claim if reported is :complete(attempt, _) {
+    before.is_queued(attempt) or after.key_of(attempt) is none
+  }
 
   var next = take self
   actions = match take event {
