@@ -338,10 +338,19 @@ pub spec fn Roster.is_running(self, attempt: Attempt) -> Bool {
 // Whether one piece of work should start before another. It has a waiter with a higher priority
 // than all of the other's, or with as high a priority if it was asked for first.
 pub spec fn Roster.outranks(self, first: Attempt, second: Attempt) -> Bool {
+  outranks_among(@waits, first, second)
+}
+
+// This is only given the waits, so that a proof sees that starting work changes nobody's rank.
+spec fn outranks_among<W: Owned>(
+  waits: Map<Ticket, Wait<W>>,
+  first: Attempt,
+  second: Attempt,
+) -> Bool {
   opaque
   any urgent: Ticket {
-    @wait_of(urgent) is some(best) and best.attempt == first and every other: Ticket {
-      if @wait_of(other) is some(wait) and wait.attempt == second {
+    waits.get(urgent) is some(best) and best.attempt == first and every other: Ticket {
+      if waits.get(other) is some(wait) and wait.attempt == second {
         best.priority > wait.priority or (best.priority == wait.priority and first < second)
       }
     }

@@ -443,7 +443,12 @@ fn Coordinator.fill_places(edit self) -> List<Work<K>> {
 
     invariant starts_in_order(@roster, started)
 
-    started.push(@roster.start_next())
+    work = @roster.start_next()
+
+    // It was still queued when each of the others started.
+    prove every earlier in started { @roster.outranks(earlier.attempt, work.attempt) }
+
+    started.push(work)
   }
 
   prove every work in started {
