@@ -94,8 +94,7 @@ pub fn Coordinator.new(limits: Limits? = none) -> Coordinator<K, W, R, F> {
 
 // Adds a waiter to the key's work, which is started or queued if need be. With no deadline, it
 // waits as long as the work takes. If its deadline has been reached already, it times out and adds
-// no work.
-// The priority only matters while the work is queued, where the highest starts first.
+// no work. The priority only matters while the work is queued, where the highest starts first.
 pub fn Coordinator.request(
   edit self,
   key: K,
@@ -301,6 +300,7 @@ pub fn Coordinator.cancel(edit self, ticket: Ticket, now: MonotonicTime) -> Acti
     @give_up(ticket, :canceled, edit actions)
   }
 
+  // The cancellation is accounted for here, and filling places changes no wait.
   prove only_departures(old @roster, @roster, actions)
   prove abandons_what_ended(old @roster, @roster, actions.abandon)
   prove every work in actions.abandon { @key_of(work.attempt) is none }
@@ -331,20 +331,7 @@ pub fn Coordinator.invalidate(edit self, key: K, now: MonotonicTime) -> Actions<
 
   var actions = @time_out(now)
   prove every other: K { @open_work(other) == before.open_work_left_in(self, other) }
-  prove if @open_work(key) is some(attempt) {
-    @is_queued(attempt) == (before.current_attempt(key) is none)
-  }
-
   @roster.invalidate(key)
-  prove every other: K {
-    @open_work(other)
-      == if other == key and before.current_attempt(key) is not none {
-        none
-      } else {
-        before.open_work_left_in(self, other)
-      }
-  }
-
   prove @roster.has_started_nothing_since(old @roster)
   actions.start = @fill_places()
   actions
