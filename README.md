@@ -1,7 +1,8 @@
 # singleflight
 When many callers want the same thing at once, this package has the work done once and shares the
 answer. Each caller has its own deadline, can cancel without harming the others, and gets exactly one
-outcome. Use it to stop a cache stampede in a proxy, or to load a game's texture only once.
+outcome. Use it to stop a cache stampede in a proxy, or to load a game's texture only once. It can
+also limit the work that's under way, and queue the rest by priority.
 
 A `Coordinator` runs nothing and reads no clock. You tell it what happened and when, and it returns
 the work to abandon, the work to start and the outcomes to deliver.
@@ -47,20 +48,20 @@ fn main() {
 
 | Call | What it does |
 |-|-|
-| `request(key, waiter, deadline, now)` | Joins the key's work, or starts it. Returns a `Ticket` as well as the actions. The deadline may be `none`. |
+| `request(key, waiter, deadline, now, priority)` | Joins the key's work, or starts or queues it. Returns a `Ticket` as well as the actions. The deadline may be `none`, and the priority is 0 if you leave it out. |
 | `complete(attempt, :ok(result), now)` | Gives the result to the attempt's waiters. For a failure, pass `:failed(failure)`. |
 | `cancel(ticket, now)` | Ends one wait, unless it has ended already. |
-| `invalidate(key, now)` | Makes later requests start afresh. Those already waiting stay with their work. |
+| `invalidate(key, now)` | Makes later requests start afresh. Those already waiting stay with their work. Queued work isn't affected. |
 | `tick(now)` | Only reports the time. Call it at `next_deadline()`, or once a frame. |
-| `step(event, now)` | Does any of those five, and returns the next state with the actions and any ticket. The others change the state in place. |
+| `step(event, now)` | Does any of those five, and returns the next state with the actions and any ticket. The others change the state in place. To give a priority, use the event `:request_with_priority`. |
 | `current_attempt(key)` | Returns the key's attempt that's under way and hasn't been invalidated, as of the last report. A later request joins it only if one of its waiters still has time by then. If you keep a cache, ask before you call `complete`, and store only that attempt's result. |
-| `is_waiting(ticket)`, `waiter_count()`, `work_count()` | Say what's outstanding. |
+| `is_waiting(ticket)`, `waiter_count()`, `work_count()`, `queued_count()` | Say what's outstanding. Queued waiters count as waiting, but `work_count` is only the work that's under way. |
 
 - **Order.** Each report first times out the waiters whose deadlines are at or before its `now`. So a
-  late timer changes nobody's outcome, and a deadline wins a tie. Other events count in the order of
+  late timer never lets a result beat a deadline, and a deadline wins a tie. Other events count in the order of
   your calls. Those timeouts are listed first, by deadline and then by arrival. The event's own
-  outcomes follow: a result's waiters by arrival, a cancellation, or the timeout of a request that
-  came too late. Abandoned work is listed in the order that it lost its last waiter. Carry out
+  outcomes follow: a result's waiters by arrival, a cancellation, or the outcome of a request that
+  came too late or was refused. Abandoned work is listed in the order that it lost its last waiter. Carry out
   `abandon` before `start`, since one call may do both for one key. A `complete` lists its own work
   as abandoned if all of its waiters are out of time by then.
 - **Report every ending.** Complete work that panics or is stopped, as `:failed`. Otherwise new
@@ -74,35 +75,83 @@ fn main() {
   never copied. So it can't have a `cleanup`: to share such a value, keep it yourself and pass its id.
 - **Cost.** Deadlines are kept in a sorted map, and memory follows the most waiters that were ever
   outstanding at once. A waiter costs about 0.2 µs in all with a thousand outstanding, and 1 to 2 µs
-  and up to 350 bytes with a million.
+  and up to 360 bytes with a million. Queued with mixed priorities, each of a million costs 2 to 3 µs.
 
-demo/proxy.stet is a caching proxy to start from, whose clients and fetches are real tasks.
+demo/proxy.stet is a caching proxy to start from, whose clients and fetches are real tasks. It takes
+both of the limits below.
 demo/main.stet runs it: `stet build demo/main.stet -o tmp/demo && tmp/demo`.
 
+## Limits and priorities
+Without limits, requests for 5,000 keys start 5,000 pieces of work. With a work limit, the rest are
+queued, and any call may list some of them in `start`. Add `Limits` to the import above:
+
+```stet
+fn load_scene(now: MonotonicTime) {
+  var loads = Loads.new(Limits(work: 1, queue: 2))
+
+  (_, first) = loads.request("grass.png", "hill", none, now)
+  carry_out(first)  // load grass.png
+  carry_out(loads.request("snow.png", "prefetch", none, now).1)  // Nothing, since it's queued.
+  carry_out(loads.request("face.png", "hero", none, now, priority: 5).1)  // So is this.
+  carry_out(loads.request("sand.png", "beach", none, now, priority: 9).1)  // beach is refused
+
+  attempt = first.start[0].attempt
+  carry_out(loads.complete(attempt, :ok([0, 255, 0]), now))  // load face.png, hill gets 3 bytes
+}
+```
+
+- **Limits.** The work limit is 1 or more, and the queue limit is 0 or more, or left out. `Limits` fails
+  with a `LimitError` for other values. Both count pieces of work, and not waiters.
+- **Places.** Work holds a place from its start until it completes or is abandoned, even if it's
+  invalidated. Each call times out who is due, handles its event, and only then fills free places.
+- **Priority.** It's any Int. Queued work has the highest priority among those still waiting for it.
+  The highest starts first, and a tie goes to the work that was queued first. Priority never stops
+  work that's under way or reorders outcomes.
+- **While queued.** Later requests for the key join the work, even after an invalidation, since it has
+  read nothing yet. Deadlines and cancellation apply as usual. If its last waiter leaves, it's dropped,
+  and is listed as neither started nor abandoned. A completion for it is ignored.
+- **Overload.** A request that needs new work gets `:overloaded` in the same call if, after that call's
+  timeouts, the work under way and queued totals both limits added together. Whatever its priority, it
+  pushes nobody out. A request that can join work is never refused.
+- **Set a queue limit.** Under steady overload, a long queue starts work just before its waiters time
+  out, so the work is abandoned and nobody is served. Keep the queue short enough to get through well
+  within your deadlines.
+- **A late timer delays starts.** A place that a timeout frees stays empty until a call reports the
+  time. Work that starts later may then miss its own waiters' deadlines, so `tick` at `next_deadline()`.
+
 ## What's proved
-These hold for any events at any times. The claims on one call are in step.stet, and those on whole
+These hold for any limits, and any events at any times. The claims on one call are in step.stet, and those on whole
 histories are in proved.stet.
 - Each request is either still waiting or has had exactly one outcome, which went to its own waiter.
-- A wait ends at the first call that reaches its deadline, completes its work or cancels it, and gets
-  the outcome that goes with that.
+  That includes those that are queued or refused.
+- A wait ends at the first call that reaches its deadline, completes its started work or cancels it, and
+  gets the outcome that goes with that.
 - A call's outcomes, and the work that it abandons, are listed in the order that's given above.
-- A request that has time left joins its key's current work if anyone still wants that, and otherwise
-  starts new work. Nothing else starts work, and no attempt is started twice. A key that isn't
-  invalidated never has two attempts under way at once.
-- Work is abandoned, once, in the call where its last waiter times out or cancels, and at no other time.
-- After an invalidation, requests for that key only join newer work. Earlier waiters keep theirs.
-- Work that has ended never comes back, and completing it does no more than a `tick`.
-- After any report, `current_attempt` is the work that a request at that same time would join.
+- A request that has time left joins its key's current or queued work if anyone still wants that.
+  Otherwise it makes new work, unless both limits have been reached, and only then is it overloaded.
+  Nothing else makes work. A key that isn't invalidated never has two pieces of work at once.
+- `Limits` accepts just the values above. After any call, neither limit is exceeded, and no place is
+  free while work is queued. Without limits, new work starts at once.
+- The work that a call starts is listed by priority and then by turn, and is ahead of all that stays
+  queued. Each has a waiter with time left, and is its key's current attempt. No attempt is started
+  twice, or goes back to the queue.
+- Started work is abandoned, once, in the call where its last waiter times out or cancels, and at no
+  other time. No other work is abandoned.
+- After an invalidation, requests for that key only join work that hadn't started by then. Earlier
+  waiters keep theirs.
+- Work that has ended never comes back. Completing it, or queued work, does no more than a `tick`.
+- After any report, a request at that same time would join `current_attempt`. If there's none, it
+  would join no work that's under way.
 - `next_deadline` is the earliest time at which somebody would time out. A `tick` at that time answers
   somebody, and leaves only later deadlines.
-- `waiter_count` is the number of requests that are waiting, and `work_count` is the number of attempts
-  that are under way, including invalidated ones.
+- `waiter_count` is the number of requests that are waiting, `work_count` is the number of attempts
+  that are under way, including invalidated ones, and `queued_count` is the number that are queued.
 - Every report ends, and none panics unless a counter runs out. That's checked at run time, and takes
-  2^63 requests, or 2^48 deadlines outstanding at once. Running out of memory isn't covered.
+  2^63 requests, or 2^48 deadlines or queued waiters at once. Running out of memory isn't covered.
 
 Where the proofs stop:
-- They're checked for particular types: Text as all four, or Int for `work_count`. `step`'s claims are
-  checked for both.
+- They're checked for particular types: Text as all four, or Int for `work_count` and `queued_count`.
+  `step`'s claims are checked for both.
 - They end at the actions that a call returns. Carrying those out, reporting the time and passing
   only this coordinator's tickets and attempts are up to you.
 - They rely on the claims of Stet's own maps, sets and lists.
@@ -114,7 +163,8 @@ Where the proofs stop:
   and purged. With several clients at once and under simulated faults, each gets one reply, and nobody
   gets a page that was purged before they asked. If a client or a fetch is stopped, the other clients
   are still answered, and nothing is left over. Wakes grow no faster than clients. Its panics, for a
-  missing reply and for abandoned work that it doesn't know of, are checked at run time.
-- That memory follows the most waiters at once, however crowds come and go, by tests/memory.tests.
-- A million waiters, by test/crowd.stet. It checks the counts and prints the times above, but sets no
-  limit on time or memory.
+  missing reply and for abandoned work that it doesn't know of, are checked at run time. With limits,
+  they check when queued pages are fetched, and that a refused client is told at once.
+- That memory follows the most waiters at once, however crowds come and go, queued or not, by tests/memory.tests.
+- A million waiters, and a million queued keys, by test/crowd.stet. It checks the counts and the order of
+  starts, and prints the times above, but sets no limit on time or memory.

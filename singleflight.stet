@@ -5,9 +5,9 @@
 // should carry out.
 //
 // Each call that reports an event is also given the time, and begins by timing out the waiters
-// whose deadlines have been reached. So a late timer changes nobody's outcome, and a deadline wins
-// a tie with any other event. Otherwise events count in the order that they're reported. A call
-// ends by starting queued work in the places that are free.
+// whose deadlines have been reached. So a late timer never lets a result beat a deadline, and a
+// deadline wins a tie with any other event. Otherwise events count in the order that they're
+// reported. A call ends by starting queued work in the places that are free.
 
 pub module
 

@@ -6,7 +6,7 @@ import tasks
 
 type Flights = Coordinator<Int, Int, Int, Text>
 
-// README.md gives 350 bytes for a waiter, but a table that has just doubled is half empty.
+// README.md gives 360 bytes for a waiter, but a table that has just doubled is half empty.
 const bytes_per_waiter = 700
 const bytes_when_idle = 16_000
 
