@@ -1,13 +1,16 @@
 # Notes
 
 ## Open questions about the spec
-None.
+- Should a pause outlast an invalidation? The ticket for pauses doesn't mention invalidating. Read to
+  the letter, it would give a new request the failure of work that started before the invalidation,
+  which rule 5 forbids. So rule 5 wins: invalidating a key ends its pause, and the failure of
+  invalidated work pauses nothing. The cost is that a key that's invalidated often gets little rest.
 
 ## Rules that must always hold
-1. Every waiter gets exactly one outcome, even if it's queued or refused. Nobody is answered twice,
-   and nobody is forgotten.
-2. A waiter that isn't refused gets whichever came first of its work's result or failure, its own
-   deadline and its own cancellation.
+1. Every waiter gets exactly one outcome, even if it's queued, refused or answered from a pause.
+   Nobody is answered twice, and nobody is forgotten.
+2. A waiter that isn't refused or answered from a pause gets whichever came first of its work's
+   result or failure, its own deadline and its own cancellation.
 3. Requests for a key share the work that's under way or queued for it, so the work is done once.
 4. Work is abandoned when its last waiter leaves, and never before. One impatient caller doesn't
    harm another. Only started work is abandoned, and queued work is just dropped.
@@ -23,18 +26,26 @@ None.
 10. Queued work has the highest priority among those still waiting for it. The highest starts first,
     and a tie goes to the work that was queued first. Priority never stops work under way, reorders
     outcomes or pushes anybody out.
-11. A request is refused only if it has time left, has no work to join, and finds that the work under
-    way and queued totals both limits added together, after the call's timeouts.
+11. A request is refused only if it has time left, its key isn't paused, it has no work to join, and it
+    finds that the work under way and queued totals both limits added together, after the call's timeouts.
+12. With a pause, a failure that reaches a waiter pauses its key, counted from the time of that call,
+    unless the work was invalidated (rule 5). Nothing else begins a pause, or lengthens one.
+13. A request that has time left for a paused key gets that failure in the same call, listed after the
+    timeouts, and causes no work.
+14. A pause affects only its own key, and never lasts longer than the length that was given. It's over
+    at the first call whose time reaches its end, or that invalidates its key, and it stays over.
+15. Memory follows the most waiters and paused keys at once, even if a failed key is never asked for again.
 
 ## Other rules
 - `step` is the call that returns the next state. The named methods make the same changes in place.
 - Each request is a waiter of its own, with its own ticket and its own outcome, even if one waiter
   asks twice. The user's waiter values are never compared.
-- A completion that's ignored still reports the time. So it delivers the timeouts that are due, and
-  fills the places that those free.
+- A completion that's ignored still reports the time. So it delivers the timeouts that are due, fills
+  the places that those free, and ends the pauses that are over.
 - A completion at or after the deadline of its last waiter lists its own work as abandoned.
 - Each call is judged by the time that it's given. One that's earlier than the last is accepted, and
-  undoes nothing. So after `tick` at 10, a request at 4 with a deadline of 5 still has time.
+  undoes nothing. So after `tick` at 10, a request at 4 with a deadline of 5 still has time, and
+  a failure at 4 with a pause of 3 pauses its key until a later call gives 7 or more.
 - Another coordinator's ticket or attempt isn't refused. It acts on whatever has that number here.
 - A request whose deadline has already been reached gets a ticket, and times out in the same call,
   listed after the timeouts that were already due. It neither starts, queues nor joins any work.
