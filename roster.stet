@@ -119,6 +119,12 @@ pub fn Roster.is_queued(self, attempt: Attempt) -> Bool { @flights.get(attempt)?
 // Returns the work that a request for this key would join, which may be queued.
 pub fn Roster.open_work(self, key: K) -> Attempt? { @open.get(key) }
 
+// Returns an attempt's key, unless the attempt has ended or been invalidated.
+pub fn Roster.open_key(self, attempt: Attempt) -> K? {
+  flight = try @flights.get(attempt)
+  if @open.get(flight.key) == attempt { flight.key } else { none }
+}
+
 // Returns the requests that are waiting for an attempt, in the order that they arrived.
 pub fn Roster.tickets_of(self, attempt: Attempt) -> List<Ticket> {
   claim every ticket: Ticket { result.has(ticket) == (@wait_of(ticket)?.attempt == attempt) }

@@ -5,9 +5,10 @@
 // should carry out.
 //
 // Each call that reports an event is also given the time, and begins by timing out the waiters
-// whose deadlines have been reached. So a late timer never lets a result beat a deadline, and a
-// deadline wins a tie with any other event. Otherwise events count in the order that they're
-// reported. A call ends by starting queued work in the places that are free.
+// whose deadlines have been reached, and ending the pauses that are over. So a late timer never
+// lets a result beat a deadline, and a deadline wins a tie with any other event. Otherwise events
+// count in the order that they're reported. A call ends by starting queued work in the places that
+// are free.
 
 pub module
 
@@ -15,6 +16,7 @@ must only panic explicitly
 
 part rules, step
 
+import ./pauses { Pauses }
 import ./roster { Roster }
 
 pub type Ticket = roster.Ticket
@@ -72,10 +74,28 @@ pub fn Limits.new(work: Int, queue: Int? = none) -> Limits fails LimitError {
   Limits { work, queue }
 }
 
+// How long a key rests after its work fails. Meanwhile, its requests get that same failure.
+pub type Pause { pub readonly length: Duration } where length > 0s
+
+pub type PauseError = not_above_zero
+
+PauseError is Shown {
+  fn text(self) -> Text { "the pause must be longer than zero" }
+}
+
+pub fn Pause.new(length: Duration) -> Pause fails PauseError {
+  claim fails == (length <= 0s)
+  claim if succeeds { result.length == length }
+
+  if length <= 0s { fail :not_above_zero }
+  Pause { length }
+}
+
 // K is a key, W a waiter, R the work's result and F its failure.
 pub type Coordinator<K: Key + Copy + Owned, W: Owned, R: Owned, F: Owned> {
   roster: Roster<K, W>,
   limits: Limits?,
+  pauses: Pauses<K, F>,
 }
   // This holds even before a call has filled its places, when the queue may be over its own limit.
   claim if @limits is some(limits) {
@@ -87,14 +107,16 @@ pub type Coordinator<K: Key + Copy + Owned, W: Owned, R: Owned, F: Owned> {
     @roster.queued_count == 0
   }
 
-// Without limits, all work starts as soon as it's asked for.
-pub fn Coordinator.new(limits: Limits? = none) -> Coordinator<K, W, R, F> {
-  Coordinator { roster: Roster.new(), limits }
+// Without limits, all work starts as soon as it's asked for. Without a pause, a key's work may
+// start again as soon as it has failed.
+pub fn Coordinator.new(limits: Limits? = none, pause: Pause? = none) -> Coordinator<K, W, R, F> {
+  Coordinator { roster: Roster.new(), limits, pauses: Pauses.new(pause?.length) }
 }
 
 // Adds a waiter to the key's work, which is started or queued if need be. With no deadline, it
 // waits as long as the work takes. If its deadline has been reached already, it times out and adds
-// no work. The priority only matters while the work is queued, where the highest starts first.
+// no work. Otherwise, if its key is paused, it gets that failure at once and adds none either. The
+// priority only matters while the work is queued, where the highest starts first.
 pub fn Coordinator.request(
   edit self,
   key: K,
@@ -153,7 +175,7 @@ pub fn Coordinator.request(
 
   var actions = @time_out(now)
   prove every other: K { @open_work(other) == before.joinable(other, now) }
-  if @refusal(key, deadline, now) is some(outcome) {
+  if @immediate_outcome(key, deadline, now) is some(outcome) {
     ticket = @roster.issue_ticket()
     actions.deliver.push(Delivery { ticket, waiter, outcome })
     actions.start = @fill_places()
@@ -168,7 +190,8 @@ pub fn Coordinator.request(
 }
 
 // Gives the result or the failure to all who are waiting for this attempt. An attempt that has
-// already ended, or hasn't started, is ignored.
+// already ended, or hasn't started, is ignored. With a pause, a failure that reaches a waiter
+// pauses its key, unless the attempt was invalidated.
 pub fn Coordinator.complete(
   edit self,
   attempt: Attempt,
@@ -221,6 +244,7 @@ pub fn Coordinator.complete(
   spec on_time = @roster
   spec timeouts = actions
   outcome = shared_outcome(completion)
+  key_to_pause = @key_to_pause(attempt, outcome)
   tickets = @roster.tickets_of(attempt)
   prove if tickets.size > 0 {
     @wait_of(tickets[0])?.attempt == attempt and before.is_running(attempt)
@@ -260,6 +284,10 @@ pub fn Coordinator.complete(
   prove every ticket: Ticket {
     @is_waiting(ticket)
       == (on_time.is_waiting(ticket) and on_time.wait_of(ticket)?.attempt != attempt)
+  }
+
+  if key_to_pause is some(key) and outcome is :failed(failure) {
+    @pauses.begin(key, pauses.Paused { failure, attempt, since: now })
   }
 
   actions.start = @fill_places()
@@ -313,8 +341,9 @@ pub fn Coordinator.cancel(edit self, ticket: Ticket, now: MonotonicTime) -> Acti
   actions
 }
 
-// Makes the next request for this key start afresh. Those who are already waiting stay with their
-// work, and get its result. Work that's still queued isn't affected.
+// Makes the next request for this key start afresh, even if the key was paused. Those who are
+// already waiting stay with their work, and get its result. Work that's still queued isn't
+// affected.
 pub fn Coordinator.invalidate(edit self, key: K, now: MonotonicTime) -> Actions<K, W, R, F> {
   spec before = old self
 
@@ -332,6 +361,7 @@ pub fn Coordinator.invalidate(edit self, key: K, now: MonotonicTime) -> Actions<
   var actions = @time_out(now)
   prove every other: K { @open_work(other) == before.open_work_left_in(self, other) }
   @roster.invalidate(key)
+  @pauses.end(key)
   prove @roster.has_started_nothing_since(old @roster)
   actions.start = @fill_places()
   actions
@@ -364,6 +394,7 @@ fn Coordinator.time_out(edit self, now: MonotonicTime) -> Actions<K, W, R, F> {
     roster.work_is_wanted(@roster, attempt)
   }
 
+  @pauses.end_due(now)
   var actions = Actions<K, W, R, F> {}
   while @roster.first_timer() is some((deadline, ticket)) and deadline <= now {
     decreases @waiter_count()
@@ -448,14 +479,22 @@ fn Coordinator.fill_places(edit self) -> List<Work<K>> {
 }
 
 // Returns the outcome for a request that mustn't wait at all.
-fn Coordinator.refusal(
+fn Coordinator.immediate_outcome(
   self,
   key: K,
   deadline: MonotonicTime?,
   now: MonotonicTime,
 ) -> Outcome<R, F>? {
   if deadline is some(time) and time <= now { return :timed_out }
+  if @pauses.failure_of(key) is some(failure) { return :failed(failure) }
   if @is_full() and @roster.open_work(key) is none { :overloaded } else { none }
+}
+
+// Invalidated work pauses nothing, since later requests mustn't get its answer. Nor does work that
+// has ended, which includes any whose last waiter has just timed out.
+fn Coordinator.key_to_pause(self, attempt: Attempt, outcome: Outcome<R, F>) -> K? {
+  if @pauses.length is none or outcome is not :failed(_) { return none }
+  @roster.open_key(attempt)
 }
 
 // Places that this call's timeouts have freed aren't filled yet, so they count as room too.

@@ -475,3 +475,157 @@ test "limits whose sum is too large for an Int refuse nobody" {
   for key in ["a", "b", "c"] { _ = ask(edit flights, key, "ann") }
   expect flights.waiter_count() == 3
 }
+
+fn ask_at(edit flights: Flights, key: Text, waiter: Text, seconds: Int) -> List<Text> {
+  described(flights.request(key, waiter, none, at(seconds)).1)
+}
+
+// With a pause of 10, work for "a" starts at 0, and fails with "down" at 5.
+fn after_failure(limits: Limits? = none) -> Flights {
+  var flights = Flights.new(limits, Pause(10s))
+  expect ask(edit flights, "a", "ann") == ["start a #0"]
+  expect described(flights.complete(Attempt(0), :failed("down"), at(5))) == ["ann fails: down"]
+  flights
+}
+
+test "a pause that isn't above zero is rejected" {
+  expect Pause(each(0s, -1s, -1us)) fails :not_above_zero
+  expect Pause(1us).length == 1us
+}
+
+test "without a pause, work starts again at the time that it failed" {
+  var flights = Flights.new()
+  _ = ask(edit flights, "a", "ann")
+  _ = flights.complete(Attempt(0), :failed("down"), at(5))
+  expect ask_at(edit flights, "a", "bo", 5) == ["start a #1"]
+}
+
+test "a paused key's requests get its failure at once, and don't lengthen the pause" {
+  var flights = Flights.new(pause: Pause(10s))
+  for waiter in ["ann", "bo"] { _ = ask(edit flights, "a", waiter) }
+  expect described(flights.complete(Attempt(0), :failed("down"), at(5)))
+    == ["ann fails: down", "bo fails: down"]
+
+  for seconds in [5, 6, 14] {
+    (ticket, actions) = flights.request("a", "cy", none, at(seconds))
+    expect described(actions) == ["cy fails: down"] and actions.deliver[0].ticket == ticket
+    expect described(flights.cancel(ticket, at(seconds))) == []
+  }
+
+  expect ask_at(edit flights, "a", "di", 15) == ["start a #1"]
+}
+
+test "a pause leaves other keys alone, and a success pauses nothing" {
+  var flights = after_failure()
+  expect ask_at(edit flights, "b", "bo", 6) == ["start b #1"]
+  expect described(flights.complete(Attempt(1), :ok(7), at(7))) == ["bo gets 7"]
+  expect ask_at(edit flights, "b", "cy", 8) == ["start b #2"]
+  expect ask_at(edit flights, "a", "di", 8) == ["di fails: down"]
+}
+
+test "a repeated failure doesn't change a pause, and newer work's failure begins its own" {
+  var flights = after_failure()
+  expect described(flights.complete(Attempt(0), :failed("late"), at(12))) == []
+  expect ask_at(edit flights, "a", "bo", 14) == ["bo fails: down"]
+  expect ask_at(edit flights, "a", "cy", 15) == ["start a #1"]
+  expect described(flights.complete(Attempt(1), :failed("busy"), at(16))) == ["cy fails: busy"]
+  expect ask_at(edit flights, "a", "di", 25) == ["di fails: busy"]
+  expect ask_at(edit flights, "a", "ed", 26) == ["start a #2"]
+}
+
+test "a failure that reaches no waiter pauses nothing" {
+  var flights = Flights.new(pause: Pause(10s))
+  _ = ask(edit flights, "a", "ann", at(5))
+  expect described(flights.complete(Attempt(0), :failed("down"), at(5)))
+    == ["abandon a #0", "ann times out"]
+
+  expect ask_at(edit flights, "a", "bo", 6) == ["start a #1"]
+}
+
+test "a pause holds no place, and comes after a deadline but before overload" {
+  var flights = after_failure(Limits(work: 1, queue: 0))
+  expect described(flights.request("b", "bo", at(8), at(6)).1) == ["start b #1"]
+  expect described(flights.request("a", "cy", none, at(7), priority: 9).1) == ["cy fails: down"]
+  expect ask_at(edit flights, "c", "di", 7) == ["di is refused"]
+  expect ask_at(edit flights, "a", "ed", 8) == ["abandon b #1", "bo times out", "ed fails: down"]
+  expect described(flights.request("a", "flo", at(9), at(9)).1) == ["flo times out"]
+}
+
+test "a request for a paused key still fills the place that a timeout freed" {
+  var flights = after_failure(Limits(work: 1))
+  _ = flights.request("b", "bo", at(8), at(6))
+  _ = ask_at(edit flights, "c", "cy", 6)
+  expect ask_at(edit flights, "a", "di", 8)
+    == ["abandon b #1", "start c #2", "bo times out", "di fails: down"]
+}
+
+test "a pause isn't counted or waited for, and stays over if the time goes backward" {
+  var flights = after_failure()
+  expect counts(flights) == (0, 0, 0) and flights.next_deadline() is none
+  expect described(flights.tick(at(15))) == []
+  expect ask_at(edit flights, "a", "bo", 12) == ["start a #1"]
+}
+
+test "each pause is counted from its own call's time, even if that's earlier than the last" {
+  var flights = after_failure()
+  _ = ask_at(edit flights, "b", "bo", 14)
+  _ = flights.complete(Attempt(1), :failed("busy"), at(2))
+  expect ask_at(edit flights, "b", "cy", 11) == ["cy fails: busy"]
+  expect ask_at(edit flights, "b", "di", 12) == ["start b #2"]
+  expect ask_at(edit flights, "a", "ed", 12) == ["ed fails: down"]
+}
+
+test "a pause that would end after the last possible time isn't cut short" {
+  last = MonotonicTime.distant_future()
+  var flights = Flights.new(pause: Pause(10s))
+  _ = ask(edit flights, "a", "ann")
+  _ = flights.complete(Attempt(0), :failed("down"), last - each(0s, 9s))
+  expect described(flights.request("a", "bo", none, last).1) == ["bo fails: down"]
+}
+
+test "invalidating a key ends its pause, which leaves nothing to cut the next one short" {
+  var flights = after_failure()
+  expect described(flights.invalidate("b", at(6))) == []
+  expect ask_at(edit flights, "a", "bo", 6) == ["bo fails: down"]
+  expect described(flights.invalidate("a", at(6))) == []
+  expect ask_at(edit flights, "a", "cy", 6) == ["start a #1"]
+  _ = flights.complete(Attempt(1), :failed("busy"), at(7))
+  expect ask_at(edit flights, "a", "di", 16) == ["di fails: busy"]
+}
+
+test "invalidated work's failure only reaches those who were already waiting" {
+  var flights = Flights.new(pause: Pause(10s))
+  _ = ask(edit flights, "a", "ann")
+  _ = flights.invalidate("a", at(0))
+  has_newer_work = each(true, false)
+  if has_newer_work { _ = ask(edit flights, "a", "bo") }
+  expect described(flights.complete(Attempt(0), :failed("down"), at(5))) == ["ann fails: down"]
+  expect ask_at(edit flights, "a", "cy", 6) == if has_newer_work { [] } else { ["start a #1"] }
+}
+
+test "however invalidated work ends, it leaves newer work's pause alone" {
+  var flights = Flights.new(pause: Pause(10s))
+  _ = ask(edit flights, "a", "ann")
+  _ = flights.invalidate("a", at(0))
+  _ = ask(edit flights, "a", "bo")
+  expect described(flights.complete(Attempt(1), :failed("busy"), at(5))) == ["bo fails: busy"]
+  _ = flights.complete(Attempt(0), each(:ok(7), :failed("stale")), at(8))
+  expect ask_at(edit flights, "a", "cy", 14) == ["cy fails: busy"]
+  expect ask_at(edit flights, "a", "di", 15) == ["start a #2"]
+}
+
+test "step pauses a key in the next state, and not in the earlier one" {
+  asked = Flights.new(pause: Pause(10s)).step(:request("a", "ann", none), at(0)).next
+  failed = asked.step(:complete(Attempt(0), :failed("down")), at(5)).next
+  expect described(failed.step(:request("a", "bo", none), at(15)).actions) == ["start a #1"]
+  expect described(failed.step(:request("a", "bo", none), at(14)).actions) == ["bo fails: down"]
+  expect described(asked.step(:request("a", "bo", none), at(14)).actions) == []
+}
+
+test "a failure needn't be copyable to be kept for a pause" {
+  var flights = Coordinator<Int, Int, Int, Connection>.new(pause: Pause(10s))
+  _ = flights.request(1, 0, none, at(0))
+  _ = flights.complete(Attempt(0), :failed(Connection { port_number: 80 }), at(0))
+  (_, actions) = flights.request(1, 0, none, at(0))
+  expect actions.deliver[0].outcome is :failed(failure) and failure.port_number == 80
+}
