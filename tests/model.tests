@@ -2,7 +2,7 @@
 // every request and attempt for good, in plain lists, and searches them for each answer.
 import random
 import singleflight {
-  Actions, Attempt, Coordinator, Delivery, Event, Limits, Outcome, Ticket, Work,
+  Actions, Attempt, Coordinator, Delivery, Event, Limits, Outcome, Pause, Ticket, Work,
 }
 
 // With only three keys, requests often meet.
@@ -16,12 +16,19 @@ type Request {
   is_answered: Bool = false,
 }
 
-type Job { page: Page, has_started: Bool = false, is_invalidated: Bool = false }
+type Job {
+  page: Page,
+  has_started: Bool = false,
+  is_invalidated: Bool = false,
+  // Its failure and the end of its pause, until a call reaches that time.
+  pause: (Text, MonotonicTime)? = none,
+}
 
 // A ticket is a position in requests, and an attempt is one in jobs.
 type Model {
   work_limit: Int?,
   queue_limit: Int? = none,
+  pause: Duration? = none,
   requests: List<Request> = [],
   jobs: List<Job> = [],
 }
@@ -45,6 +52,14 @@ fn Model.queued(self) -> List<Int> { @wanted().filter(job => not @jobs[job].has_
 
 fn Model.open_job(self, page: Page) -> Int? {
   @wanted().first_where(job => @jobs[job].page == page and not @jobs[job].is_invalidated)
+}
+
+// No new request gets an answer from invalidated work, whether it failed before that or after.
+fn Model.paused_with(self, page: Page) -> Text? {
+  @jobs
+    .filter(job => job.page == page and not job.is_invalidated)
+    .filter_map(job => job.pause?.0)
+    .first()
 }
 
 fn Model.answer(edit self, ticket: Int, outcome: Outcome<Int, Text>, edit todo: Todo) {
@@ -95,6 +110,12 @@ fn Model.is_full(self) -> Bool {
 
 fn Model.ask(edit self, page: Page, request: Request, now: MonotonicTime, edit todo: Todo) {
   is_too_late = request.deadline is some(time) and time <= now
+  if not is_too_late and @paused_with(page) is some(reason) {
+    @requests.push(request)
+    @answer(@requests.size - 1, :failed(Frozen.of(reason)), edit todo)
+    return
+  }
+
   var attempt = if is_too_late { none } else { @open_job(page) }
   is_refused = attempt is none and not is_too_late and @is_full()
   if attempt is none and not is_too_late and not is_refused {
@@ -110,6 +131,10 @@ fn Model.ask(edit self, page: Page, request: Request, now: MonotonicTime, edit t
 fn Model.report(edit self, event: Report, now: MonotonicTime) -> Todo {
   var todo = Todo {}
   @time_out(now, edit todo)
+  for edit job in @jobs {
+    if job.pause is some((_, end)) and end <= now { job.pause = none }
+  }
+
   match event {
     :request(page, waiter, deadline) =>
       @ask(page, Request { deadline, waiter, priority: 0 }, now, edit todo)
@@ -123,6 +148,10 @@ fn Model.report(edit self, event: Report, now: MonotonicTime) -> Todo {
 
       for ticket in @waiting() {
         if @requests[ticket].attempt == Int(attempt) { @answer(ticket, outcome, edit todo) }
+      }
+
+      if completion is :failed(reason) and @pause is some(length) {
+        @jobs[Int(attempt)].pause = (reason, now + length)
       }
     }
     :cancel(ticket) => if @waiting().has(Int(ticket)) {
@@ -142,7 +171,7 @@ fn Model.report(edit self, event: Report, now: MonotonicTime) -> Todo {
 // one that's unknown, live or over. The clock can stand still, or even go back.
 type Recent = Int where 0 <= it <= 6
 type Seconds = Int where -1 <= it <= 8
-type Pause = Int where -1 <= it <= 2
+type Gap = Int where -1 <= it <= 2
 
 type Move =
   | ask(Page, Seconds?)
@@ -166,13 +195,14 @@ fn Model.event_for(self, move: Move, serial: Int, now: MonotonicTime) -> Report 
   }
 }
 
-fn expect_agreement(take empty: Model, moves: [(Pause, Move)]) {
+fn expect_agreement(take empty: Model, moves: [(Gap, Move)]) {
   var model = take empty
   limits = model.work_limit.map(work => Limits(work, model.queue_limit))
-  var flights = Coordinator<Page, Int, Int, Text>.new(limits)
+  var flights =
+    Coordinator<Page, Int, Int, Text>.new(limits, model.pause.map(length => Pause(length)))
   var now = MonotonicTime.distant_past() + 1h
-  for serial, (pause, move) in moves {
-    now += pause * 1s
+  for serial, (gap, move) in moves {
+    now += gap * 1s
     event = model.event_for(move, serial, now)
     step = flights.step(event, now)
     expect step.ticket
@@ -195,7 +225,7 @@ fn expect_agreement(take empty: Model, moves: [(Pause, Move)]) {
   }
 }
 
-test "it agrees with the model" (moves: List<(Pause, Move)>) {
+test "it agrees with the model" (moves: List<(Gap, Move)>) {
   expect_agreement(Model { work_limit: none }, moves)
 }
 
@@ -205,15 +235,53 @@ type QueueLimit = Int where 0 <= it <= 2
 test "it agrees with the model under limits" (
   work_limit: WorkLimit,
   queue_limit: QueueLimit?,
-  moves: List<(Pause, Move)>,
+  moves: List<(Gap, Move)>,
 ) {
   expect_agreement(Model { work_limit, queue_limit }, moves)
+}
+
+type PauseSeconds = Int where 1 <= it <= 6
+
+test "it agrees with the model with a pause" (
+  seconds: PauseSeconds,
+  limits: (WorkLimit, QueueLimit?)?,
+  moves: List<(Gap, Move)>,
+) {
+  expect_agreement(
+    Model { work_limit: limits?.0, queue_limit: limits?.1, pause: seconds * 1s },
+    moves,
+  )
+}
+
+// Several keys are often paused at once here, while the clock wanders both ways.
+test "it agrees with the model over long runs of failures" {
+  var rng = random.new(u64(each(0..10)))
+  moves = List<(Gap, Move)>.filled_by(300, _ => {
+    page = Page.all[rng.below(3)]
+    move: Move = match rng.below(20) {
+      0 => :finish(rng.below(4))
+      1..=7 => :break_down(rng.below(4))
+      8..=9 => :purge(page)
+      10 => :leave(rng.below(7))
+      11 => :idle
+      12..=14 => :ask(page, none)
+      else => :urge(page, rng.below(9), rng.below(3))
+    }
+
+    (rng.below(4) - 1, move)
+  })
+
+  limits: (Int?, Int?) = each((none, none), (1, none), (1, 0), (2, 1))
+  expect_agreement(
+    Model { work_limit: limits.0, queue_limit: limits.1, pause: each(1s, 6s) },
+    moves,
+  )
 }
 
 // Generated lists are short, and seldom gather a crowd on one piece of work.
 test "it agrees with the model over long, crowded runs" {
   var rng = random.new(u64(each(0..10)))
-  moves = List<(Pause, Move)>.filled_by(400, _ => {
+  moves = List<(Gap, Move)>.filled_by(400, _ => {
     page = Page.all[rng.below(3)]
     move: Move = match rng.below(20) {
       0 => :finish(rng.below(7))
