@@ -1,5 +1,7 @@
 // Times a million waiters, arranged in the ways that would show a slow path, and checks the counts.
-import singleflight { Actions, Attempt, Coordinator, Limits, Ticket, Work }
+import runtime
+import singleflight { Actions, Attempt, Coordinator, Limits, Pause, Ticket, Work }
+import tasks
 
 const crowd = 1_000_000
 
@@ -70,6 +72,33 @@ fn work_through_queue(edit totals: Totals, priority_of: fn(Int) -> Int) -> List<
   started.map(work => work.key)
 }
 
+fn fail_once(edit flights: Flights, key: Int, now: MonotonicTime, edit totals: Totals) {
+  (_, asked) = flights.request(key, key, none, now)
+  totals.add(asked)
+  totals.add(flights.complete(asked.start[0].attempt, :failed("down"), now))
+}
+
+// Only a task that has a limit counts its memory. Nothing here comes near this one.
+const counted = tasks.Limits { memory: 1 << 30 }
+
+fn memory_used() -> Int {
+  counted.memory - (runtime.read(:memory_left) else panic("this task has a limit"))
+}
+
+// Each key fails and is never asked for again, so only the passing time can free its pause.
+fn fail_keys_in_turn() -> Totals {
+  var flights = Flights.new(pause: Pause(10us)), totals = Totals {}, early = 0
+  for n in 1..=crowd {
+    fail_once(edit flights, n, at(n), edit totals)
+    if n == 1000 { early = memory_used() }
+    if n > 1000 and n % 1000 == 0 and memory_used() > early + early / 10 {
+      panic("memory grew from {early} to {memory_used()} bytes by time {n}")
+    }
+  }
+
+  totals
+}
+
 fn measure<E>(title: Str, started: Int, abandoned: Int, run: fn(edit Totals) fails E) {
   var totals = Totals {}
   began = Clock.monotonic()
@@ -120,6 +149,27 @@ fn main() {
       totals.add(flights.complete(Attempt(0), :ok([]), at(crowd)))
     },
   )
+
+  measure(
+    "a key each, which fails, ten paused at once",
+    started: crowd,
+    abandoned: 0,
+    (edit totals) => { totals = tasks.isolated(counted, fail_keys_in_turn) },
+  )
+
+  measure("a key each, all paused at once", started: crowd, abandoned: 0, (edit totals) => {
+    var flights = Flights.new(pause: Pause(crowd * 1us))
+    for n in 0..crowd - 1 { fail_once(edit flights, n, at(scattered(n)), edit totals) }
+
+    // This request ends every pause, and so starts work.
+    fail_once(edit flights, 0, at(2 * crowd), edit totals)
+  })
+
+  measure("one paused key", started: 1, abandoned: 0, (edit totals) => {
+    var flights = Flights.new(pause: Pause(crowd * 1us))
+    fail_once(edit flights, 0, at(0), edit totals)
+    for n in 1..crowd { totals.add(flights.request(0, n, none, at(n)).1) }
+  })
 
   measure("1,000 at a time, through step", started: crowd, abandoned: 0, (edit totals) => {
     var flights = Flights.new()

@@ -1,13 +1,14 @@
-// Checks that a coordinator's memory follows the most waiters that it has had at once, and not how
-// many have come and gone.
+// Checks that a coordinator's memory follows the most waiters and paused keys that it has had at
+// once, and not how many have come and gone.
 import runtime
-import singleflight { Coordinator, Limits }
+import singleflight { Coordinator, Limits, Pause }
 import tasks
 
 type Flights = Coordinator<Int, Int, Int, Text>
 
 // README.md gives 360 bytes for a waiter, but a table that has just doubled is half empty.
 const bytes_per_waiter = 700
+const bytes_per_paused_key = 500
 const bytes_when_idle = 16_000
 
 // Only a task that has a limit counts its memory. No test comes near this one.
@@ -109,5 +110,48 @@ test "however crowds pass through the queue, memory follows the most waiters at 
 
       expect memory_used() <= bytes_when_idle + most * bytes_per_waiter
     }
+  })
+}
+
+fn fail_once(edit flights: Flights, key: Int, failure: Text, now: MonotonicTime) {
+  attempt = flights.request(key, 0, none, now).1.start[0].attempt
+  _ = flights.complete(attempt, :failed(failure), now)
+}
+
+// Keys that are never asked for again fail in every round, and are invalidated or just left.
+data Outage {
+  keys: Int where 1 <= it <= 100,
+  pause_rounds: Int where 1 <= it <= 3,
+  invalidates: Bool,
+}
+
+test "however keys fail, memory follows the most that are paused at once" (outage: Outage) {
+  tasks.isolated(limits, () => {
+    // A pause that would outlast the test shows whether invalidating frees all of it.
+    length = if outage.invalidates { 1h } else { outage.pause_rounds * 1s }
+    most = if outage.invalidates { outage.keys } else { outage.pause_rounds * outage.keys }
+    var flights = Flights.new(pause: Pause(length))
+    for round in 0..100 {
+      keys = List.filled_by(outage.keys, n => round * outage.keys + n)
+      for key in keys { fail_once(edit flights, key, "down", at(round)) }
+      expect memory_used() <= bytes_when_idle + most * bytes_per_paused_key
+      if outage.invalidates {
+        for key in keys { _ = flights.invalidate(key, at(round)) }
+      }
+    }
+  })
+}
+
+test "a large failure is kept once for all of a pause's requests, and freed when the pause ends" {
+  tasks.isolated(limits, () => {
+    size = 1 << 20
+    var flights = Flights.new(pause: Pause(10s))
+    fail_once(edit flights, 0, "x".repeat(size), at(0))
+    answers = List.filled_by(10, waiter => flights.request(0, waiter, none, at(9)).1)
+    expect size <= memory_used() < 2 * size
+    _ = take answers
+    _ = flights.tick(at(10))
+    expect memory_used() <= bytes_when_idle
+    expect flights.waiter_count() == 0
   })
 }
