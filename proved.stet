@@ -1,7 +1,7 @@
 // Laws about several calls. This file is only here for its proofs, and users can't import it.
 import ./singleflight {
-  Attempt, Coordinator, Delivery, Event, Limits, Ticket, Work, attempt_count, one_if, outcome_count,
-  request_in,
+  Attempt, Coordinator, Delivery, Event, Limits, Pause, Ticket, Work, attempt_count, one_if,
+  outcome_count, request_in,
 }
 
 pub type Flights = Coordinator<Text, Text, Text, Text>
@@ -36,12 +36,12 @@ pub spec fn History.accounts_for_work(self) -> Bool {
   }
 }
 
-pub fn replay(limits: Limits?, reports: [(Report, MonotonicTime)]) -> History {
+pub fn replay(limits: Limits?, pause: Pause?, reports: [(Report, MonotonicTime)]) -> History {
   claim result.accounts_for_waiters() and result.accounts_for_work()
   claim result.tickets.size == reports.count(report => request_in(report.0) is not none)
   claim result.flights.given_limits() == limits and result.flights.keeps_limits()
 
-  var history = History { flights: Flights.new(limits) }
+  var history = History { flights: Flights.new(limits, pause) }
   for done, (event, now) in reports {
     // Each step keeps both accounts straight.
     invariant history.accounts_for_waiters()
@@ -64,6 +64,7 @@ pub fn replay(limits: Limits?, reports: [(Report, MonotonicTime)]) -> History {
 // Unless a key is invalidated, it never has two pieces of work at once, under way or queued.
 pub fn replay_without_invalidating(
   limits: Limits?,
+  pause: Pause?,
   key: Text,
   reports: [(Report, MonotonicTime)],
 ) -> Flights {
@@ -74,7 +75,7 @@ pub fn replay_without_invalidating(
     }
   }
 
-  var flights = Flights.new(limits)
+  var flights = Flights.new(limits, pause)
   for (event, now) in reports {
     // The key's only work is its open work.
     invariant every attempt: Attempt {
@@ -98,6 +99,7 @@ pub spec fn waits_for_newer_work(flights: Flights, key: Text, earlier: Flights) 
 }
 
 // Once a key is invalidated, its requests only join work that starts after that, whatever happens.
+// And only the failure of such work can pause it.
 pub fn invalidate_then_replay(
   flights: Flights,
   key: Text,
@@ -105,12 +107,14 @@ pub fn invalidate_then_replay(
   reports: [(Report, MonotonicTime)],
 ) -> Flights {
   claim if result.open_work(key) is some(attempt) { flights.is_yet_to_start(attempt) }
+  claim if result.pause_of(key) is some(paused) { flights.is_yet_to_start(paused.attempt) }
   claim waits_for_newer_work(result, key, flights)
 
   var later = flights.step(:invalidate(key), now).next
   for (event, time) in reports {
     // Only work that is new can become open.
     invariant if later.open_work(key) is some(attempt) { flights.is_yet_to_start(attempt) }
+    invariant if later.pause_of(key) is some(paused) { flights.is_yet_to_start(paused.attempt) }
     invariant every attempt: Attempt {
       if flights.has_created(attempt) { later.has_created(attempt) }
     }
@@ -147,7 +151,7 @@ pub fn replay_from(flights: Flights, reports: [(Report, MonotonicTime)]) -> Flig
 
 // After any report, a request at that same time joins the key's current attempt, and starts
 // nothing. If there's none, it joins no work that's under way, and starts its own unless there are
-// limits.
+// limits or the key is paused.
 pub fn request_joins_current(
   flights: Flights,
   event: Report,
@@ -170,9 +174,70 @@ pub fn request_joins_current(
     } else {
       asked.ticket is some(ticket)
         and not (asked.next.wait_of(ticket) is some(wait) and later.is_running(wait.attempt))
-        and (flights.given_limits() is not none or asked.actions.start.size == 1)
+        and (flights.given_limits() is not none
+          or later.pause_of(key) is not none
+          or asked.actions.start.size == 1)
     }
   )
+}
+
+// A request for a paused key has one outcome by the end of its own call, and leaves its key no
+// work.
+pub fn request_while_paused(
+  flights: Flights,
+  key: Text,
+  waiter: Text,
+  deadline: MonotonicTime?,
+  priority: Int,
+  now: MonotonicTime,
+) -> ProofOnly<Bool> {
+  claim if flights.pause_at(key, now) is not none { result }
+
+  asked = flights.step(:request_with_priority(key, waiter, deadline, priority), now)
+  proof_only(
+    asked.ticket is some(ticket)
+      and outcome_count(asked.actions.deliver, ticket) == 1
+      and not asked.next.is_waiting(ticket)
+      and asked.next.open_work(key) is none
+      and (every work in asked.actions.start { work.key != key })
+      and every attempt: Attempt {
+        asked.next.has_created(attempt) == flights.has_created(attempt)
+      }
+  )
+}
+
+// Once any call's time is a pause's length after a failure, that failure never pauses the key
+// again, whatever times the later calls give.
+pub fn outlast_pause(
+  flights: Flights,
+  key: Text,
+  event: Report,
+  now: MonotonicTime,
+  reports: [(Report, MonotonicTime)],
+) -> Flights {
+  spec outlasted = if flights.pause_of(key) is some(paused)
+      and flights.pause_length() is some(length)
+      and now - paused.since >= length {
+    some(paused.attempt)
+  } else {
+    none
+  }
+
+  claim if outlasted is some(attempt) { result.pause_of(key)?.attempt != attempt }
+
+  var later = flights.step(event, now).next
+  for (next_event, time) in reports {
+    // Only work that's under way can begin a pause, and this work has ended for good.
+    invariant if outlasted is some(attempt) {
+      later.has_created(attempt)
+        and later.key_of(attempt) is none
+        and later.pause_of(key)?.attempt != attempt
+    }
+
+    later = later.step(next_event, time).next
+  }
+
+  later
 }
 
 // A user who ticks at `next_deadline` never wakes for nothing, or for the same time twice.

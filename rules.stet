@@ -3,6 +3,7 @@
 part of singleflight
 
 pub type Wait<W: Owned> = roster.Wait<W>
+pub type Paused<F: Owned> = pauses.Paused<F>
 
 pub spec fn Coordinator.wait_of(self, ticket: Ticket) -> Wait<W>? { @roster.wait_of(ticket) }
 
@@ -38,6 +39,22 @@ spec fn Coordinator.open_work_left_in(self, later: Coordinator<K, W, R, F>, key:
 }
 
 pub spec fn Coordinator.given_limits(self) -> Limits? { @limits }
+
+pub spec fn Coordinator.pause_length(self) -> Duration? { @pauses.length }
+
+// The key's pause, as of the last report.
+pub spec fn Coordinator.pause_of(self, key: K) -> Paused<F>? { @pauses.of(key) }
+
+// The pause that a request at this time would find.
+pub spec fn Coordinator.pause_at(self, key: K, now: MonotonicTime) -> Paused<F>? {
+  @pauses.left_at(key, now)
+}
+
+// Whether this attempt's failure would pause this key. It has to be the key's current attempt, and
+// to reach a waiter.
+spec fn Coordinator.would_pause(self, key: K, attempt: Attempt, now: MonotonicTime) -> Bool {
+  @pause_length() is not none and @joinable(key, now) == attempt and @is_running(attempt)
+}
 
 // Neither limit is exceeded, and no place is free while work is queued.
 pub spec fn Coordinator.keeps_limits(self) -> Bool {
@@ -151,6 +168,62 @@ spec fn is_right_outcome<K: Owned, W: Owned, R: Owned, F: Owned>(
   }
 }
 
+// The outcome for a request that doesn't wait. Its deadline comes first, and then its key's pause.
+spec fn Coordinator.is_right_at_once(
+  self,
+  outcome: Outcome<R, F>,
+  key: K,
+  deadline: MonotonicTime?,
+  now: MonotonicTime,
+) -> Bool {
+  if has_passed(deadline, now) { return outcome is :timed_out }
+  paused = @pause_at(key, now) else return outcome is :overloaded
+  outcome is :failed(given) and identical(given.value, paused.failure.value)
+}
+
+// The pauses that were due have ended, and the rest are as they were.
+spec fn only_pauses_ran_out<K: Key + Copy + Owned, F: Owned>(
+  before: Pauses<K, F>,
+  after: Pauses<K, F>,
+  now: MonotonicTime,
+) -> Bool {
+  after.length == before.length
+    and every key: K { identical(after.of(key), before.left_at(key, now)) }
+}
+
+// A completion pauses the key whose current work has failed for somebody. Other pauses just run
+// out.
+spec fn completion_pauses_rightly<K: Key + Copy + Owned, W: Owned, R: Owned, F: Owned>(
+  before: Coordinator<K, W, R, F>,
+  after: Coordinator<K, W, R, F>,
+  attempt: Attempt,
+  completion: Completion<R, F>,
+  now: MonotonicTime,
+) -> Bool {
+  after.pause_length() == before.pause_length() and every key: K {
+    if completion is :failed(failure) and before.would_pause(key, attempt, now) {
+      after.pause_of(key) is some(paused)
+        and identical(paused.failure.value, failure)
+        and paused.attempt == attempt
+        and paused.since == now
+    } else {
+      identical(after.pause_of(key), before.pause_at(key, now))
+    }
+  }
+}
+
+// An invalidation ends its own key's pause. Other pauses just run out.
+spec fn invalidation_ends_pause<K: Key + Copy + Owned, F: Owned>(
+  before: Pauses<K, F>,
+  after: Pauses<K, F>,
+  key: K,
+  now: MonotonicTime,
+) -> Bool {
+  after.length == before.length and every other: K {
+    identical(after.of(other), if other == key { none } else { before.left_at(other, now) })
+  }
+}
+
 pub spec fn Coordinator.is_overdue(self, ticket: Ticket, now: MonotonicTime) -> Bool {
   @roster.wait_of(ticket) is some(wait) and has_passed(wait.deadline, now)
 }
@@ -244,6 +317,7 @@ spec fn abandons_what_ended<K: Key + Copy + Owned, W: Owned>(
 
 // A request that has time left joins its key's open work if that's still wanted, and otherwise
 // waits for new work. It's refused only if it needs new work and both limits have been reached.
+// If its key is paused, it doesn't wait at all.
 spec fn is_placed_rightly<K: Key + Copy + Owned, W: Owned, R: Owned, F: Owned>(
   before: Coordinator<K, W, R, F>,
   after: Coordinator<K, W, R, F>,
@@ -254,9 +328,11 @@ spec fn is_placed_rightly<K: Key + Copy + Owned, W: Owned, R: Owned, F: Owned>(
   joinable = before.joinable(request.key, now)
   wait = after.wait_of(ticket)
     else return has_passed(request.deadline, now)
+      or before.pause_at(request.key, now) is not none
       or (joinable is none and after.is_at_both_limits())
 
   not has_passed(request.deadline, now)
+    and before.pause_at(request.key, now) is none
     and identical(wait.waiter, request.waiter)
     and wait.deadline == request.deadline
     and wait.priority == request.priority
@@ -310,7 +386,7 @@ spec fn starts_in_order<K: Key + Copy + Owned, W: Owned>(
 }
 
 // The overdue waiters have timed out, any work that this left unwanted is abandoned or dropped, and
-// that's all, apart from what may have started.
+// the pauses that were due have ended. That's all, apart from what may have started.
 spec fn only_time_passed<K: Key + Copy + Owned, W: Owned, R: Owned, F: Owned>(
   before: Coordinator<K, W, R, F>,
   after: Coordinator<K, W, R, F>,
@@ -318,6 +394,7 @@ spec fn only_time_passed<K: Key + Copy + Owned, W: Owned, R: Owned, F: Owned>(
   now: MonotonicTime,
 ) -> Bool {
   only_departures(before.roster, after.roster, actions)
+    and only_pauses_ran_out(before.pauses, after.pauses, now)
     and abandons_what_ended(before.roster, after.roster, actions.abandon)
     and (every work in actions.abandon { not before.is_wanted(work.attempt, now) })
     and (every delivery in actions.deliver { delivery.outcome is :timed_out })

@@ -106,10 +106,21 @@ pub type Coordinator<K: Key + Copy + Owned, W: Owned, R: Owned, F: Owned> {
   } else {
     @roster.queued_count == 0
   }
+  // A paused key has no work to join, and the work that paused it has ended.
+  claim every key: K {
+    if @pauses.of(key) is some(paused) {
+      @roster.open_work(key) is none
+        and paused.attempt < @roster.next_attempt
+        and @roster.key_of(paused.attempt) is none
+    }
+  }
 
 // Without limits, all work starts as soon as it's asked for. Without a pause, a key's work may
 // start again as soon as it has failed.
 pub fn Coordinator.new(limits: Limits? = none, pause: Pause? = none) -> Coordinator<K, W, R, F> {
+  claim result.pause_length() == pause?.length
+  claim every key: K { result.pause_of(key) is none }
+
   Coordinator { roster: Roster.new(), limits, pauses: Pauses.new(pause?.length) }
 }
 
@@ -127,6 +138,10 @@ pub fn Coordinator.request(
 ) -> (Ticket, Actions<K, W, R, F>) {
   spec before = old self
 
+  claim result.0 == old @roster.next_ticket and Int(@roster.next_ticket) == Int(result.0) + 1
+  claim Int(@roster.next_attempt)
+    == Int(old @roster.next_attempt)
+      + one_if(@is_waiting(result.0) and before.joinable(key, now) is none)
   claim is_placed_rightly(
     before,
     self,
@@ -135,12 +150,32 @@ pub fn Coordinator.request(
     now,
   )
   claim fills_places(before, self, result.1.start)
+  claim only_pauses_ran_out(old @pauses, @pauses, now)
   claim abandons_what_ended(old @roster, @roster, result.1.abandon)
   claim if before.is_only_joining(key, now) { result.1.start.is_empty() }
+  claim if before.given_limits() is none {
+    if @is_waiting(result.0) and before.joinable(key, now) is none {
+      result.1.start.size == 1
+        and result.1.start[0].key == key
+        and @wait_of(result.0)?.attempt == result.1.start[0].attempt
+    } else {
+      result.1.start.is_empty()
+    }
+  }
+
   claim every work in result.1.abandon { not before.is_wanted(work.attempt, now) }
   claim every ticket: Ticket {
     outcome_count(result.1.deliver, ticket) + one_if(@is_waiting(ticket))
       == one_if(before.is_waiting(ticket) or ticket == result.0)
+  }
+
+  claim every ticket: Ticket {
+    if before.is_waiting(ticket) {
+      identical(
+        @wait_of(ticket),
+        if before.is_overdue(ticket, now) { none } else { before.wait_of(ticket) },
+      )
+    }
   }
 
   claim every delivery in result.1.deliver {
@@ -150,11 +185,7 @@ pub fn Coordinator.request(
         and delivery.outcome is :timed_out
     } else {
       identical(delivery.waiter, old waiter)
-        and if has_passed(deadline, now) {
-          delivery.outcome is :timed_out
-        } else {
-          delivery.outcome is :overloaded
-        }
+        and before.is_right_at_once(delivery.outcome, key, deadline, now)
     }
   }
 
@@ -221,6 +252,7 @@ pub fn Coordinator.complete(
   claim before.is_in_order(result.deliver, now)
   claim before.abandons_in_order(result.abandon, now)
   claim before.is_queued(attempt) or @key_of(attempt) is none
+  claim completion_pauses_rightly(before, self, attempt, old completion, now)
 
   claim every other: Attempt {
     other == attempt or (@key_of(other) is not none) == before.is_wanted(other, now)
@@ -242,6 +274,7 @@ pub fn Coordinator.complete(
 
   var actions = @time_out(now)
   spec on_time = @roster
+  spec pauses_left = @pauses
   spec timeouts = actions
   outcome = shared_outcome(completion)
   key_to_pause = @key_to_pause(attempt, outcome)
@@ -254,6 +287,7 @@ pub fn Coordinator.complete(
     invariant only_departures(old @roster, @roster, actions)
     invariant @roster.has_only_shrunk_since(on_time)
     invariant @roster.has_started_nothing_since(old @roster)
+    invariant identical(@pauses, pauses_left)
     invariant actions.abandon == timeouts.abandon
     invariant every other: Ticket {
       @is_waiting(other) == (on_time.is_waiting(other) and not tickets[..done].has(other))
@@ -302,6 +336,7 @@ pub fn Coordinator.cancel(edit self, ticket: Ticket, now: MonotonicTime) -> Acti
   claim abandons_what_ended(old @roster, @roster, result.abandon)
   claim fills_places(before, self, result.start)
   claim result.start.size <= before.queued_count()
+  claim only_pauses_ran_out(old @pauses, @pauses, now)
   claim every work in result.abandon { before.are_all_leaving(work.attempt, ticket, now) }
   claim every other: Ticket {
     @is_waiting(other)
@@ -349,6 +384,8 @@ pub fn Coordinator.invalidate(edit self, key: K, now: MonotonicTime) -> Actions<
 
   claim fills_places(before, self, result.start)
   claim abandons_what_ended(old @roster, @roster, result.abandon)
+  claim result.start.size <= before.queued_count()
+  claim invalidation_ends_pause(old @pauses, @pauses, key, now)
   claim every other: K {
     @open_work(other)
       == if other == key and before.current_attempt(key) is not none {
@@ -373,6 +410,7 @@ pub fn Coordinator.tick(edit self, now: MonotonicTime) -> Actions<K, W, R, F> {
   claim terminates
   claim only_time_passed(old self, self, result, now)
   claim fills_places(old self, self, result.start)
+  claim result.start.size <= (old self).queued_count()
   claim every attempt: Attempt {
     (@key_of(attempt) is not none) == (old self).is_wanted(attempt, now)
   }
@@ -387,20 +425,19 @@ fn Coordinator.time_out(edit self, now: MonotonicTime) -> Actions<K, W, R, F> {
   claim terminates
   claim only_time_passed(old self, self, result, now)
   claim @roster.has_started_nothing_since(old @roster)
-  claim if not (old self).has_overdue(now) { identical(self, old self) }
+  claim if not (old self).has_overdue(now) { identical(@roster, old @roster) }
   claim every attempt: Attempt {
     (@key_of(attempt) is not none) == (old self).is_wanted(attempt, now)
   } by {
     roster.work_is_wanted(@roster, attempt)
   }
 
-  @pauses.end_due(now)
   var actions = Actions<K, W, R, F> {}
   while @roster.first_timer() is some((deadline, ticket)) and deadline <= now {
     decreases @waiter_count()
     invariant only_departures(old @roster, @roster, actions)
     invariant @roster.has_started_nothing_since(old @roster)
-    invariant if not (old self).has_overdue(now) { identical(self, old self) }
+    invariant if not (old self).has_overdue(now) { identical(@roster, old @roster) }
     invariant every work in actions.abandon { not (old self).is_wanted(work.attempt, now) }
     invariant abandons_what_ended(old @roster, @roster, actions.abandon)
     invariant every delivery in actions.deliver { delivery.outcome is :timed_out }
@@ -431,6 +468,7 @@ fn Coordinator.time_out(edit self, now: MonotonicTime) -> Actions<K, W, R, F> {
     @give_up(ticket, :timed_out, edit actions)
   }
 
+  @pauses.end_due(now)
   actions
 }
 

@@ -34,7 +34,8 @@ pub fn Coordinator.step(
 
   claim terminates
 
-  // Only a counter can run out: at 2^63 requests, or at 2^48 deadlines or queued waiters at once.
+  // Only a counter can run out: at 2^63 requests, or at 2^48 deadlines, queued waiters or paused
+  // keys at once.
   claim never panics except [roster.numbers_ran_out, sorted.SortedMap.count_one_more]
 
   // Each request gets a ticket that's new.
@@ -69,11 +70,7 @@ pub fn Coordinator.step(
     } else {
       request_in(reported) is some(request)
         and identical(delivery.waiter, request.waiter)
-        and if has_passed(request.deadline, now) {
-          delivery.outcome is :timed_out
-        } else {
-          delivery.outcome is :overloaded
-        }
+        and before.is_right_at_once(delivery.outcome, request.key, request.deadline, now)
     }
   }
 
@@ -81,7 +78,8 @@ pub fn Coordinator.step(
   claim before.is_in_order(actions_taken.deliver, now)
   claim before.abandons_in_order(actions_taken.abandon, now)
 
-  // A request joins work, makes new work, is refused or is out of time already.
+  // A request joins work, makes new work, is refused, is answered from a pause or is out of time
+  // already.
   claim if request_in(reported) is some(request) and result.ticket is some(ticket) {
     is_placed_rightly(before, after, request, ticket, now)
   }
@@ -101,9 +99,12 @@ pub fn Coordinator.step(
   // So whoever waits for the work that starts still has time.
   claim every ticket: Ticket { not after.is_overdue(ticket, now) }
 
-  // Without limits, a request starts its new work at once, and no other event starts any.
+  // Without limits, a request starts its new work at once unless its key is paused, and no other
+  // event starts any.
   claim if before.given_limits() is none {
-    if timely_request(reported, now) is some(key) and before.joinable(key, now) is none {
+    if timely_request(reported, now) is some(key)
+        and before.joinable(key, now) is none
+        and before.pause_at(key, now) is none {
       actions_taken.start.size == 1
         and actions_taken.start[0].key == key
         and after.current_attempt(key) == actions_taken.start[0].attempt
@@ -157,6 +158,17 @@ pub fn Coordinator.step(
   claim if reported is :complete(attempt, _) {
     before.is_queued(attempt) or after.key_of(attempt) is none
   }
+
+  // Only a failure begins a pause, and only the time or an invalidation ends one.
+  claim match reported {
+    :complete(attempt, completion) =>
+      completion_pauses_rightly(before, after, attempt, completion, now)
+    :invalidate(key) => invalidation_ends_pause(before.pauses, after.pauses, key, now)
+    else => only_pauses_ran_out(before.pauses, after.pauses, now)
+  }
+
+  // No work starts for a key that's paused.
+  claim every work in actions_taken.start { after.pause_of(work.key) is none }
 
   var next = take self
   actions = match take event {
