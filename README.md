@@ -1,8 +1,8 @@
 # singleflight
 When many callers want the same thing at once, this package has the work done once and shares the
 answer. Each caller has its own deadline, can cancel without harming the others, and gets exactly one
-outcome. Use it to stop a cache stampede in a proxy, or to load a game's texture only once. It can
-also limit the work that's under way, and queue the rest by priority.
+outcome. Use it to stop a cache stampede in a proxy, or to load a game's texture only once. It can also
+limit the work that's under way, queue the rest by priority, and pause a key after its work fails.
 
 A `Coordinator` runs nothing and reads no clock. You tell it what happened and when, and it returns
 the work to abandon, the work to start and the outcomes to deliver.
@@ -48,22 +48,22 @@ fn main() {
 
 | Call | What it does |
 |-|-|
-| `request(key, waiter, deadline, now, priority)` | Joins the key's work, or starts or queues it. Returns a `Ticket` as well as the actions. The deadline may be `none`, and the priority is 0 if you leave it out. |
+| `request(key, waiter, deadline, now, priority)` | Joins the key's work, or starts or queues it, unless the key is paused. Returns a `Ticket` as well as the actions. The deadline may be `none`, and the priority is 0 if you leave it out. |
 | `complete(attempt, :ok(result), now)` | Gives the result to the attempt's waiters. For a failure, pass `:failed(failure)`. |
 | `cancel(ticket, now)` | Ends one wait, unless it has ended already. |
-| `invalidate(key, now)` | Makes later requests start afresh. Those already waiting stay with their work. Queued work isn't affected. |
+| `invalidate(key, now)` | Makes later requests start afresh, even if the key was paused. Those already waiting stay with their work. Queued work isn't affected. |
 | `tick(now)` | Only reports the time. Call it at `next_deadline()`, or once a frame. |
 | `step(event, now)` | Does any of those five, and returns the next state with the actions and any ticket. The others change the state in place. To give a priority, use the event `:request_with_priority`. |
 | `current_attempt(key)` | Returns the key's attempt that's under way and hasn't been invalidated, as of the last report. A later request joins it only if one of its waiters still has time by then. If you keep a cache, ask before you call `complete`, and store only that attempt's result. |
 | `is_waiting(ticket)`, `waiter_count()`, `work_count()`, `queued_count()` | Say what's outstanding. Queued waiters count as waiting, but `work_count` is only the work that's under way. |
 
 - **Order.** Each report first times out the waiters whose deadlines are at or before its `now`. So a
-  late timer never lets a result beat a deadline, and a deadline wins a tie. Other events count in the order of
-  your calls. Those timeouts are listed first, by deadline and then by arrival. The event's own
-  outcomes follow: a result's waiters by arrival, a cancellation, or the outcome of a request that
-  came too late or was refused. Abandoned work is listed in the order that it lost its last waiter. Carry out
-  `abandon` before `start`, since one call may do both for one key. A `complete` lists its own work
-  as abandoned if all of its waiters are out of time by then.
+  late timer never lets a result beat a deadline, and a deadline wins a tie. Other events count in the
+  order of your calls. Those timeouts are listed first, by deadline and then by arrival. The event's
+  own outcomes follow: a result's waiters by arrival, a cancellation, or the outcome of a request that
+  came too late, was refused or found its key paused. Abandoned work is listed in the order that it
+  lost its last waiter. Carry out `abandon` before `start`, since one call may do both for one key. A
+  `complete` lists its own work as abandoned if all of its waiters are out of time by then.
 - **Report every ending.** Complete work that panics or is stopped, as `:failed`. Otherwise new
   requests keep joining it for as long as anyone is still waiting. Cancel a waiter that's stopped, too.
   The demo does both with a `cleanup`.
@@ -74,8 +74,9 @@ fn main() {
   its outcome. Its type can't be `must finish`. A result or a failure is shared in a `Frozen`, and is
   never copied. So it can't have a `cleanup`: to share such a value, keep it yourself and pass its id.
 - **Cost.** Deadlines are kept in a sorted map, and memory follows the most waiters that were ever
-  outstanding at once. A waiter costs about 0.2 µs in all with a thousand outstanding, and 1 to 2 µs
-  and up to 360 bytes with a million. Queued with mixed priorities, each of a million costs 2 to 3 µs.
+  outstanding at once, and the most paused keys. A waiter costs about 0.2 µs in all with a thousand
+  outstanding, and 1 to 2 µs and up to 360 bytes with a million. Queued with mixed priorities, each of
+  a million costs 2 to 3 µs.
 
 demo/proxy.stet is a caching proxy to start from, whose clients and fetches are real tasks. It takes
 both of the limits below.
@@ -119,17 +120,48 @@ fn load_scene(now: MonotonicTime) {
 - **A late timer delays starts.** A place that a timeout frees stays empty until a call reports the
   time. Work that starts later may then miss its own waiters' deadlines, so `tick` at `next_deadline()`.
 
+## Pausing after a failure
+Merging doesn't protect an origin that fails quickly, since the next request after each failure starts
+the work again. With a pause, the key rests for a moment, and its requests get that same failure. Add
+`Pause` to the import above:
+
+```stet
+fn load_from_bad_disk(now: MonotonicTime) {
+  var loads = Loads.new(pause: Pause(10s))  // Or with limits: Loads.new(Limits(work: 2), Pause(10s))
+
+  (_, first) = loads.request("grass.png", "hill", none, now)
+  carry_out(first)  // load grass.png
+  carry_out(loads.complete(first.start[0].attempt, :failed("down"), now + 5s))  // hill fails: down
+  carry_out(loads.request("grass.png", "field", none, now + 14s).1)  // field fails: down
+  carry_out(loads.request("grass.png", "park", none, now + 15s).1)  // load grass.png
+}
+```
+
+- **Length.** It's above zero, and `Pause` fails with a `PauseError` for other values. It's counted from
+  the time of the call that reports the failure. The pause is over at the first call whose time
+  reaches its end, and stays over even if a later call gives an earlier time.
+- **What pauses a key.** Any failure that reaches a waiter, unless its work was invalidated. So if an
+  answer such as "not found" shouldn't be repeated, report it as a result.
+- **While paused.** A request gets a ticket and the failure in its own call, so be ready for `deliver`
+  to hold it. It makes no work at any priority, is never overloaded, and doesn't lengthen the pause.
+  One that's already out of time still times out.
+- **Invalidating a key ends its pause,** since later requests never get an answer from before an
+  invalidation. Use that to try again at once. A key that's invalidated often gets little rest.
+- **No timer is needed.** A pause holds no place, and the counts and `next_deadline` ignore it. The
+  first call at or after its end frees it, whichever key that call is about.
+
 ## What's proved
-These hold for any limits, and any events at any times. The claims on one call are in step.stet, and those on whole
-histories are in proved.stet.
+These hold for any limits, any pause, and any events at any times. The claims on one call are in
+step.stet, and those on whole histories are in proved.stet.
 - Each request is either still waiting or has had exactly one outcome, which went to its own waiter.
-  That includes those that are queued or refused.
+  That includes those that are queued, refused or answered from a pause.
 - A wait ends at the first call that reaches its deadline, completes its started work or cancels it, and
   gets the outcome that goes with that.
 - A call's outcomes, and the work that it abandons, are listed in the order that's given above.
-- A request that has time left joins its key's current or queued work if anyone still wants that.
-  Otherwise it makes new work, unless both limits have been reached, and only then is it overloaded.
-  Nothing else makes work. A key that isn't invalidated never has two pieces of work at once.
+- A request that has time left, and whose key isn't paused, joins its key's current or queued work if
+  anyone still wants that. Otherwise it makes new work, unless both limits have been reached, and only
+  then is it overloaded. Nothing else makes work. A key that isn't invalidated never has two pieces of
+  work at once.
 - `Limits` accepts just the values above. After any call, neither limit is exceeded, and no place is
   free while work is queued. Without limits, new work starts at once.
 - The work that a call starts is listed by priority and then by turn, and is ahead of all that stays
@@ -137,8 +169,14 @@ histories are in proved.stet.
   twice, or goes back to the queue.
 - Started work is abandoned, once, in the call where its last waiter times out or cancels, and at no
   other time. No other work is abandoned.
-- After an invalidation, requests for that key only join work that hadn't started by then. Earlier
-  waiters keep theirs.
+- After an invalidation, requests for that key only join work that hadn't started by then, and only
+  such work's failure can pause it. Earlier waiters keep their work.
+- `Pause` accepts just the lengths above zero. With one, a key is paused when its current attempt's
+  failure reaches a waiter, and at no other time. Without one, no key is ever paused.
+- A request for a paused key gets one outcome in its own call: a timeout if it's out of time, and
+  otherwise that key's failure. It makes no work, and no work starts for a paused key.
+- A pause stays as it began until a call's time reaches its end or its key is invalidated, whatever
+  happens to other keys. Then it's over. Once its end is reached, no earlier time brings it back.
 - Work that has ended never comes back. Completing it, or queued work, does no more than a `tick`.
 - After any report, a request at that same time would join `current_attempt`. If there's none, it
   would join no work that's under way.
@@ -147,7 +185,7 @@ histories are in proved.stet.
 - `waiter_count` is the number of requests that are waiting, `work_count` is the number of attempts
   that are under way, including invalidated ones, and `queued_count` is the number that are queued.
 - Every report ends, and none panics unless a counter runs out. That's checked at run time, and takes
-  2^63 requests, or 2^48 deadlines or queued waiters at once. Running out of memory isn't covered.
+  2^63 requests, or 2^48 deadlines, queued waiters or paused keys at once. Running out of memory isn't covered.
 
 Where the proofs stop:
 - They're checked for particular types: Text as all four, or Int for `work_count` and `queued_count`.
@@ -157,7 +195,7 @@ Where the proofs stop:
 - They rely on the claims of Stet's own maps, sets and lists.
 
 ## What's only tested
-- Other types, such as waiters that can't be copied or that have a cleanup.
+- Other types, such as waiters and failures that can't be copied, or waiters that have a cleanup.
 - That the claims say what the spec means. tests/model.tests compares every call with a slow model of it.
 - The demo's own code. Its tests check when clients are woken and fetches are stopped, and what's cached
   and purged. With several clients at once and under simulated faults, each gets one reply, and nobody
@@ -165,6 +203,8 @@ Where the proofs stop:
   are still answered, and nothing is left over. Wakes grow no faster than clients. Its panics, for a
   missing reply and for abandoned work that it doesn't know of, are checked at run time. With limits,
   they check when queued pages are fetched, and that a refused client is told at once.
-- That memory follows the most waiters at once, however crowds come and go, queued or not, by tests/memory.tests.
-- A million waiters, and a million queued keys, by test/crowd.stet. It checks the counts and the order of
-  starts, and prints the times above, but sets no limit on time or memory.
+- That memory follows the most waiters and paused keys at once, however crowds come and go, queued or
+  not, and even if failed keys are never asked for again, by tests/memory.tests.
+- A million waiters, a million queued keys and a million failed keys, by test/crowd.stet. It checks the
+  counts, the order of starts and that memory stays level as keys fail in turn. It prints the times
+  above, but sets no limit on them.
