@@ -151,47 +151,60 @@ fn load_from_bad_disk(now: MonotonicTime) {
   first call at or after its end frees it, whichever key that call is about.
 
 ## What's proved
-These hold for any limits, any pause, and any events at any times. The claims on one call are in
-step.stet, and those on whole histories are in proved.stet.
+These hold for any limits, any pause, and any events at any times. A call here is `request`, `complete`,
+`cancel`, `invalidate`, `tick` or `step`. The claims on one call are in step.stet and singleflight.stet,
+and those on whole histories are in proved.stet.
+
+Waiters:
 - Each request is either still waiting or has had exactly one outcome, which went to its own waiter.
   That includes those that are queued, refused or answered from a pause.
 - A wait ends at the first call that reaches its deadline, completes its started work or cancels it, and
-  gets the outcome that goes with that.
-- A call's outcomes, and the work that it abandons, are listed in the order that's given above.
+  gets the matching outcome. If that call has reached its deadline, the outcome is a timeout.
+- A call's outcomes, and the work that it abandons, are listed as "Order" says above.
+
+Work:
 - A request that has time left, and whose key isn't paused, joins its key's current or queued work if
-  anyone still wants that. Otherwise it makes new work, unless both limits have been reached, and only
-  then is it overloaded. Nothing else makes work. A key that isn't invalidated never has two pieces of
-  work at once.
-- `Limits` accepts just the values above. After any call, neither limit is exceeded, and no place is
-  free while work is queued. Without limits, new work starts at once.
-- The work that a call starts is listed by priority and then by turn, and is ahead of all that stays
-  queued. Each has a waiter with time left, and is its key's current attempt. No attempt is started
-  twice, or goes back to the queue.
+  anyone still wants that. Otherwise it makes new work, or is overloaded if both limits have been reached.
+- Nothing else makes work. A key that's never invalidated never has two pieces of work at once.
 - Started work is abandoned, once, in the call where its last waiter times out or cancels, and at no
   other time. No other work is abandoned.
-- After an invalidation, requests for that key only join work that hadn't started by then, and only
-  such work's failure can pause it. Earlier waiters keep their work.
-- `Pause` accepts just the lengths above zero. With one, a key is paused when its current attempt's
-  failure reaches a waiter, and at no other time. Without one, no key is ever paused.
+- Work that has ended never comes back. Completing it, or queued work, does no more than a `tick`.
+- After a key is invalidated, work that had already started gets no new waiters, and its failure can't
+  pause the key. Earlier waiters keep their work.
+
+Limits:
+- `Limits` accepts just the values above. After any call, neither limit is exceeded, and no place is
+  free while work is queued. Without limits, new work starts at once.
+- Queued work starts in order of priority, and a tie goes to the work that was queued first.
+- Work that starts has a waiter with time left, and becomes its key's current attempt. No attempt is
+  started twice, or goes back to the queue.
+
+Pauses:
+- `Pause` accepts just the lengths above zero. Without a pause, no key is ever paused.
+- With one, a key is paused when its work's failure reaches a waiter, unless that work was invalidated.
+  Nothing else begins a pause.
 - A request for a paused key gets one outcome in its own call: a timeout if it's out of time, and
   otherwise that key's failure. It makes no work, and no work starts for a paused key.
-- A pause stays as it began until a call's time reaches its end or its key is invalidated, whatever
-  happens to other keys. Then it's over. Once its end is reached, no earlier time brings it back.
-- Work that has ended never comes back. Completing it, or queued work, does no more than a `tick`.
-- After any report, a request at that same time would join `current_attempt`. If there's none, it
-  would join no work that's under way.
+- A pause is over at the first call whose time reaches its end, or that invalidates its key. Nothing
+  else shortens or lengthens it, and a later call with an earlier time doesn't bring it back.
+
+What you can ask:
+- After any call, a request at that same time, with time left, would join `current_attempt`. If there's
+  none, it would join no work that's under way.
 - `next_deadline` is the earliest time at which somebody would time out. A `tick` at that time answers
   somebody, and leaves only later deadlines.
 - `waiter_count` is the number of requests that are waiting, `work_count` is the number of attempts
   that are under way, including invalidated ones, and `queued_count` is the number that are queued.
-- Every report ends, and none panics unless a counter runs out. That's checked at run time, and takes
-  2^63 requests, or 2^48 deadlines, queued waiters or paused keys at once. Running out of memory isn't covered.
+
+No call loops forever, and none panics unless a counter runs out. That's checked at run time, and takes
+2^63 requests, or 2^48 deadlines, queued waiters or paused keys at once. Running out of memory isn't covered.
 
 Where the proofs stop:
-- They're checked for particular types: Text as all four, or Int for `work_count` and `queued_count`.
-  `step`'s claims are checked for both.
-- They end at the actions that a call returns. Carrying those out, reporting the time and passing
+- They're checked for a few particular types, with Text or Int as the key, and not for every type.
+- They end at the actions that a call returns. Carrying those out, giving the right time and passing
   only this coordinator's tickets and attempts are up to you.
+- They don't say that every wait ends. One with no deadline can last forever, if you never complete
+  its work or more urgent work keeps it queued.
 - They rely on the claims of Stet's own maps, sets and lists.
 
 ## What's only tested
