@@ -1,5 +1,67 @@
 # Reviews
 
+## 2027-01-06, at 7b9e7fd (a second look, at what the review below left out)
+**One bug found.**
+
+### Bug: a program that uses the package can't be released
+**Input.** Run `stet new app tool`, empty its src/ and test/, and add the package as README.md says.
+Put README.md's first example in src/main.stet, or just this, and run `stet release`.
+
+```stet
+import local/singleflight { Coordinator }
+
+fn main() {
+  var loads = Coordinator<Text, Text, Text, Text>.new()
+  (_, actions) = loads.request("a", "ann", none, Clock.monotonic())
+  Console.print("{actions.start.size}")
+}
+```
+
+**The right answer** is a release in out/. SPEC.md asks for "a package that other programs import",
+and `stet release` is how those ship. Stet's guide says that `stet build` "isn't for shipping".
+
+**What it did.** It exited with 1 and "FAILED: 10 errors. Nothing was built." The errors are `unproved`,
+at lines 109, 210, 234, 235, 251, 255, 280, 282, 287 and 293 of the package's roster.stet. The first is:
+
+    deps/local.singleflight/roster.stet:109:42: error: unproved: This value may not satisfy its
+    `where` clause, and `must only panic explicitly` covers it. This is in package
+    `local/singleflight`. Its author needs to fix it.
+
+- I found no way around it for the user. It's the same with other types, with `--no-tests`, with
+  `--lib js`, after `stet prove deps`, and with `must only panic explicitly` or a claim in their own file.
+- Nothing shows it earlier. With README.md's example, the user's `stet check`, `stet build` and
+  `stet prove --thorough` pass. So does `stet release` in this project, of the package or of the demo.
+- The program above releases against f9659c8, and not against the next commit, 26dd4c8. I used today's
+  toolchain for both, and didn't work out whether it shares the blame.
+
+### What else I tried
+- One run of 90,000 random calls, with Ints, records, byte lists, trees, Decimals and Frozen texts as
+  keys. Each went through the methods, through `step`, and through `step` while copies of the state were
+  changed, both natively and as JavaScript. All 42 runs gave the same answers.
+- 40 million requests for new text keys, with limits, a pause and failures. Memory stayed at 75 KB.
+- Five million waiters, keys of 8 KB, keys that differ only in their high bits, crowds that swell and
+  shrink, quiet calls after a burst, and `step` in a reducer, a list and a shared value. None had a slow
+  path. A waiter took up to 321 bytes at a million, but 495 at 1.1 million.
+- The demo on the real clock, with more fetches than workers. None that was abandoned while it waited
+  for a worker reached the origin.
+
+### For the owner to decide
+I saw each of these. None is counted as a bug, since each follows from a documented rule.
+
+1. **Should the demo's work limit count fetches that are still stopping?** With `Limits(work: 2)`, I sent
+   1,000 clients for a page each, 1 ms apart with 1 s of patience, to an origin that takes 2 s. It had 3
+   fetches at once if it stopped them promptly, and 54 if each took 50 ms to stop.
+2. **Should work that hangs be given up?** With a work limit of 1, ask for a and b once a second with 2 s
+   of patience, and never complete a. Its waiters overlap, so in an hour it was never abandoned or tried
+   again, b never started, and 7,196 requests timed out. A pause doesn't help, since nothing fails.
+3. **Should the queue limit be optional?** I sent 100 new keys a second for a minute, with 1 s of patience,
+   to 10 places whose work takes 200 ms. With no queue limit, or one of 100, all 6,000 started, 80 were
+   served, and none after the first 5 s. With one of 20, 3,020 were served. README.md warns of this.
+4. **Should README.md warn against work that waits for another key?** With a work limit of 1 and no
+   deadlines, start a model, and have it request its texture. The texture stays queued behind the model,
+   even at priority 9, so neither ends. Urgent work can also starve a waiter: one of priority 0 was still
+   queued after a million later requests of priority 1 had started.
+
 ## 2027-01-06, at 4478dbf (after pauses were added)
 **No bug found.**
 
