@@ -35,6 +35,7 @@
 14. A pause affects only its own key, and never lasts longer than the length that was given. It's over
     at the first call whose time reaches its end, or that invalidates its key, and it stays over.
 15. Memory follows the most waiters and paused keys at once, even if a failed key is never asked for again.
+16. A program that uses the package as README.md shows can be released, whichever calls it makes.
 
 ## Other rules
 - `step` is the call that returns the next state. The named methods make the same changes in place.

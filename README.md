@@ -8,7 +8,8 @@ A `Coordinator` runs nothing and reads no clock. You tell it what happened and w
 the work to abandon, the work to start and the outcomes to deliver.
 
 ## Using it
-Add it to your project with `stet add PATH/TO/singleflight local/singleflight`.
+Add it to your project with `stet add PATH/TO/singleflight local/singleflight`. Your first
+`stet release` proves some of its claims for your types, which takes up to a minute or so.
 
 ```stet
 import local/singleflight { Actions, Coordinator }
@@ -209,6 +210,8 @@ Where the proofs stop:
 
 ## What's only tested
 - Other types, such as waiters and failures that can't be copied, or waiters that have a cleanup.
+- That a program that uses the package can be released. Scripts in test/ add it to new projects, and
+  release the examples above and a program that makes every call.
 - That the claims say what the spec means. tests/model.tests compares every call with a slow model of it.
 - The demo's own code. Its tests check when clients are woken and fetches are stopped, and what's cached
   and purged. With several clients at once and under simulated faults, each gets one reply, and nobody

@@ -1,4 +1,9 @@
 // Laws about several calls. This file is only here for its proofs, and users can't import it.
+
+// This covers the whole package. In a module that users import, it would stop their releases, which
+// would have to prove the roster's guards and can't.
+must only panic explicitly
+
 import ./singleflight {
   Attempt, Coordinator, Delivery, Event, Limits, Pause, Ticket, Work, attempt_count, one_if,
   outcome_count, request_in,

@@ -12,8 +12,6 @@
 
 pub module
 
-must only panic explicitly
-
 part rules, step
 
 import ./pauses { Pauses }
