@@ -342,3 +342,90 @@ test "a client that gives up passes its place on, and one that gives up in the q
   expect Origin.fetch.calls.map(call => call.args.path) == ["/0", "/20"]
   expect Clock.monotonic() - began == 1300ms
 }
+
+// Takes a while over a page, and a while to stop. Its fetch of one page may panic after 100 ms.
+type LaggingOrigin { takes: Duration = 1s, stops_in: Duration = 50ms, panics_on: Text? = none }
+
+LaggingOrigin is Origin {
+  fn fetch(self, path: Str) -> Origin.fetch {
+    _open = OpenFetch { index: Traffic.begin(path) }
+    if @panics_on == path and tasks.sleep(100ms) is :woke {
+      panic("the origin's provider has a bug")
+    }
+
+    if tasks.sleep(@takes) is :woke { return :page(path) }
+    _ = as_cleanup(() => tasks.sleep(@stops_in))
+    :canceled
+  }
+}
+
+unique type OpenFetch { index: Size } cleanup Traffic.end(index)
+
+shared port Traffic = TrafficLog { now, begin, end }
+
+// A fetch as the origin saw it. Times are in ms since the log was made.
+data Span { path: Text, began: Int, ended: Int? }
+
+type TrafficLog { made: MonotonicTime, spans: List<Span> = [], open: Int = 0, most_open: Int = 0 }
+
+fn TrafficLog.now(self) -> Int { (Clock.monotonic() - @made).ms() }
+
+fn TrafficLog.begin(edit self, path: Str) -> Size {
+  index = @spans.size
+  @spans.push(Span { path, began: @now(), ended: none })
+  @open += 1
+  @most_open = max(@most_open, @open)
+  index
+}
+
+fn TrafficLog.end(edit self, index: Size) {
+  @spans[index].ended = @now()
+  @open -= 1
+}
+
+with Traffic = TrafficLog { made: Clock.monotonic() }
+
+// Each client has a path, a time to ask at and a patience. Returns their replies, and when they
+// came.
+fn timed_replies(clients: [(Text, Int, Int)]) -> List<(Reply, Int)> {
+  sim.set_max_delay(0ms)
+  serve(() => tasks.map(clients, ((path, asks_at, patience)) => {
+    _ = tasks.sleep(asks_at * 1ms)
+    (get(path, patience * 1ms), Traffic.now())
+  }))
+}
+
+test "an abandoned fetch counts against the work limit until it has ended"
+    with Origin = LaggingOrigin {}, Proxy = State.new(Limits(work: 1)) {
+  expect timed_replies([("/a", 0, 100), ("/b", 10, 5000)])
+    == [(:timed_out, 100), (:ok(Frozen.of("/b")), 1150)]
+  expect Traffic.spans
+    == [Span { path: "/a", began: 0, ended: 150 }, Span { path: "/b", began: 150, ended: 1150 }]
+}
+
+test "a fetch never reaches the origin if its clients have left by the time that there's room"
+    with Origin = LaggingOrigin {}, Proxy = State.new(Limits(work: 1)) {
+  // With the longer patience, the client's deadline ties with the end of the first fetch.
+  patience = each(110, 140)
+  expect timed_replies([("/a", 0, 100), ("/b", 10, patience), ("/c", 20, 5000)])
+    == [(:timed_out, 100), (:timed_out, 10 + patience), (:ok(Frozen.of("/c")), 1150)]
+  expect Traffic.spans
+    == [Span { path: "/a", began: 0, ended: 150 }, Span { path: "/c", began: 150, ended: 1150 }]
+}
+
+test "a fetch that panics makes room at once"
+    with Origin = LaggingOrigin { panics_on: "/a" }, Proxy = State.new(Limits(work: 1)) {
+  sim.allow_panics(1)
+  expect timed_replies([("/a", 0, 5000), ("/b", 10, 5000)])
+    == [(:failed(Frozen.of(:no_answer)), 100), (:ok(Frozen.of("/b")), 1100)]
+  expect Traffic.spans
+    == [Span { path: "/a", began: 0, ended: 100 }, Span { path: "/b", began: 100, ended: 1100 }]
+}
+
+test "the work limit holds while a thousand clients time out in turn"
+    with Origin = LaggingOrigin { takes: 2s, stops_in: each(0ms, 50ms) },
+      Proxy = State.new(Limits(work: 2)) {
+  replies = timed_replies(List.filled_by(1000, n => ("/{n}", n, 1000)))
+  expect Traffic.most_open == 2
+  for n, reply in replies { expect reply == (:timed_out, n + 1000) }
+}
