@@ -429,3 +429,94 @@ test "the work limit holds while a thousand clients time out in turn"
   expect Traffic.most_open == 2
   for n, reply in replies { expect reply == (:timed_out, n + 1000) }
 }
+
+// Everything in the next test happens on a beat, so that events often tie.
+const beat = 50
+
+// A shopper comes a beat or more after the one before, and waits for a beat or more.
+data Shopper { page: Beats, gap: Beats, patience: Beats, cancels: Bool, purges: Bool }
+
+data Stay { path: Text, came: Int, left: Int }
+
+type Places = Int where 1 <= it <= 3
+
+fn shop(shopper: Shopper, came: Int) -> Stay {
+  path = "/{shopper.page}"
+  patience = (2 * shopper.patience + 1) * beat
+  _ = tasks.sleep(came * 1ms)
+  if shopper.purges { purge(path) }
+  reply = if shopper.cancels {
+    tasks.cancel_when(() => get(path, forever), () => { _ = tasks.sleep(patience * 1ms) })
+  } else {
+    get(path, patience * 1ms)
+  }
+
+  left = Traffic.now()
+  match reply {
+    :ok(page) => expect page.value == path and left <= came + patience
+    :failed(_) => expect path == "/0" and left <= came + patience
+    :timed_out | :canceled => expect left == came + patience
+    :overloaded => expect left == came
+  }
+
+  Stay { path, came, left }
+}
+
+fn Span.covers(self, time: Int) -> Bool { @ended is some(ended) and @began <= time < ended }
+
+test "the origin has no more fetches than the work limit, and none waits while it has fewer" (
+  shoppers: [Shopper; 8],
+  work: Places,
+  queue: Beats?,
+  takes: Beats,
+  stops_in: Beats,
+) {
+  sim.set_max_delay(0ms)
+  sim.allow_panics(shoppers.size)
+  origin = LaggingOrigin {
+    takes: (3 * takes + 1) * beat * 1ms,
+    stops_in: 3 * stops_in * beat * 1ms,
+    panics_on: "/0",
+  }
+
+  stays = with Origin = origin, Proxy = State.new(Limits(work, queue)) {
+    serve(() => tasks.map_index(shoppers.size, n => {
+      shop(shoppers[n], came: shoppers[..n].sum(earlier => (earlier.gap + 1) * beat))
+    }))
+  }
+
+  spans = Traffic.spans
+  expect Traffic.most_open <= work and Traffic.open == 0
+
+  // While a client waits, the origin is either fetching its page or full.
+  for stay in stays {
+    for time in stay.came..stay.left by beat {
+      open = spans.filter(span => span.covers(time))
+      expect open.size == work or open.any(span => span.path == stay.path)
+    }
+  }
+
+  // A fetch only begins for a client who is there.
+  for span in spans {
+    expect stays.any(stay => stay.path == span.path and stay.came <= span.began <= stay.left)
+  }
+
+  // Work starts in the order that it's asked for, which is plain to see if a page has one client.
+  lone = stays.map(stay => stay.path).filter(path => stays.count(stay => stay.path == path) == 1)
+  fetched = spans.map(span => span.path)
+  expect fetched.filter(path => lone.has(path)) == lone.filter(path => fetched.has(path))
+}
+
+test "whatever fails, the origin has no more fetches than the work limit, and no room is lost"
+    with Origin = LaggingOrigin { stops_in: 500ms }, Proxy = State.new(Limits(work: 2)) {
+  simulate(() => serve(() => tasks.each_index(6, n => {
+    _ = tasks.sleep(Sim.below(4) * 250ms)
+    _ = get("/{n % 4}", Sim.below(4) * 500ms)
+  })))
+
+  expect Traffic.most_open <= 2
+
+  // These only have time if they're fetched together.
+  replies = serve(() => tasks.map(["/x", "/y"], path => get(path, 1500ms)))
+  expect replies == [:ok(Frozen.of("/x")), :ok(Frozen.of("/y"))]
+}
