@@ -36,6 +36,8 @@
     at the first call whose time reaches its end, or that invalidates its key, and it stays over.
 15. Memory follows the most waiters and paused keys at once, even if a failed key is never asked for again.
 16. A program that uses the package as README.md shows can be released, whichever calls it makes.
+17. The demo's origin never has more fetches at once than the work limit, counting abandoned ones until
+    they've ended, and no wanted fetch waits while it has fewer.
 
 ## Other rules
 - `step` is the call that returns the next state. The named methods make the same changes in place.
@@ -54,3 +56,7 @@
   that starts can have gaps, and be out of order.
 - In the demo, a fetch that panics fails its clients with `:no_answer`, and a client that's stopped
   counts as having canceled.
+- In the demo, fetches that wait for an abandoned one to end begin in the order that their work was
+  started. One whose clients have all left by then never reaches the origin, and a deadline wins a tie.
+- Such a fetch counts as started work while it waits. So it counts toward refusing others (rule 11), where
+  the abandoned one doesn't, and after a purge it isn't joined or cached (rule 5).

@@ -80,7 +80,7 @@ fn main() {
   a million costs 2 to 3 µs.
 
 demo/proxy.stet is a caching proxy to start from, whose clients and fetches are real tasks. It takes
-both of the limits below.
+both of the limits below, and counts a fetch against the work limit until it has really ended.
 demo/main.stet runs it: `stet build demo/main.stet -o tmp/demo && tmp/demo`.
 
 ## Limits and priorities
@@ -106,6 +106,8 @@ fn load_scene(now: MonotonicTime) {
   with a `LimitError` for other values. Both count pieces of work, and not waiters.
 - **Places.** Work holds a place from its start until it completes or is abandoned, even if it's
   invalidated. Each call times out who is due, handles its event, and only then fills free places.
+- **Abandoned work may take a while to stop,** but its place is free at once. If the limit has to cover
+  that time too, hold back what's in `start` until the old work has ended, as demo/proxy.stet does.
 - **Priority.** It's any Int. Queued work has the highest priority among those still waiting for it.
   The highest starts first, and a tie goes to the work that was queued first. Priority never stops
   work that's under way or reorders outcomes.
@@ -218,7 +220,8 @@ Where the proofs stop:
   gets a page that was purged before they asked. If a client or a fetch is stopped, the other clients
   are still answered, and nothing is left over. Wakes grow no faster than clients. Its panics, for a
   missing reply and for abandoned work that it doesn't know of, are checked at run time. With limits,
-  they check when queued pages are fetched, and that a refused client is told at once.
+  they check when queued pages are fetched, and that a refused client is told at once. They count at
+  the origin that it never has more fetches than the work limit, and that none waits while it has fewer.
 - That memory follows the most waiters and paused keys at once, however crowds come and go, queued or
   not, and even if failed keys are never asked for again, by tests/memory.tests.
 - A million waiters, a million queued keys and a million failed keys, by test/crowd.stet. It checks the

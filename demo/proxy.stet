@@ -2,6 +2,7 @@
 // server is asked once. With limits, only so many pages are fetched at a time, and a client that
 // finds no room in the queue gets `:overloaded`.
 import singleflight { Actions, Attempt, Completion, Coordinator, Limits, Outcome, Ticket, Work }
+import sorted { SortedMap }
 import tasks { Notify }
 
 pub port Origin {
@@ -25,7 +26,7 @@ pub fn get(path: Str, patience: Duration) -> Reply {
 
   waiting = Waiting { ticket }
 
-  // Each client keeps its own timer, so nothing here has to call `tick`. When it runs out,
+  // Each client keeps its own timer, so no task has to watch `next_deadline`. When it runs out,
   // `collect` reports the time, which starts queued work in any place that the client has freed.
   _ = wake.wait_until(patience, () => Proxy.has_reply(ticket))
   reply = Proxy.collect(ticket)
@@ -40,9 +41,10 @@ pub fn purge(path: Str) { Proxy.purge(path) }
 unique type Waiting { ticket: Ticket } cleanup Proxy.forget(ticket)
 unique type Fetching { work: Work<Text> } cleanup Proxy.complete(work, :failed(:no_answer))
 
-const work_started = Notify.new()
+// This is woken when work starts, and when a fetch ends and so makes room.
+const may_fetch = Notify.new()
 
-fn next_fetch() -> tasks.Next<Job> { work_started.wait_for_item(() => Proxy.take_work()) }
+fn next_fetch() -> tasks.Next<Job> { may_fetch.wait_for_item(() => Proxy.take_work()) }
 
 fn fetch(work: Work<Text>, abandoned: Notify) {
   fetching = Fetching { work }
@@ -82,25 +84,34 @@ pub data Job { work: Work<Text>, abandoned: Notify }
 // A waiter is the Notify that wakes its client.
 pub type State {
   flights: Coordinator<Text, Notify, Text, FetchError>,
+  work_limit: Int?,
   cache: Map<Text, Frozen<Text>> = Map(),
-  unstarted: Deque<Job> = Deque(),
+  // The fetches that the origin has. Abandoned work gives up its place in `flights` at once, but
+  // its fetch may take a while to stop, and stays here until it has.
+  fetching: Set<Attempt> = Set(),
+  // Started work that's waiting for room in `fetching`. No request here has a priority, so attempts
+  // start in the order of their numbers.
+  ready: SortedMap<Attempt, Job> = SortedMap.new(),
   wanted: Map<Attempt, Notify> = Map(),
   replies: Map<Ticket, Reply> = Map(),
 }
 
-pub fn State.new(limits: Limits? = none) -> State { State { flights: Coordinator.new(limits) } }
+pub fn State.new(limits: Limits? = none) -> State {
+  State { flights: Coordinator.new(limits), work_limit: limits?.work }
+}
 
 fn State.carry_out(edit self, take actions: Actions<Text, Notify, Text, FetchError>) {
   for work in actions.abandon {
     abandoned = @wanted.swap_remove(work.attempt) else panic("only started work is abandoned")
     abandoned.wake_all()
+    _ = @ready.remove(work.attempt)
   }
 
   for work in actions.start {
     abandoned = Notify.new()
     @wanted[work.attempt] = abandoned
-    @unstarted.push_back(Job { work, abandoned })
-    work_started.wake_all()
+    _ = @ready.put(work.attempt, Job { work, abandoned })
+    may_fetch.wake_all()
   }
 
   for delivery in actions.deliver {
@@ -135,7 +146,15 @@ fn State.purge(edit self, path: Str) {
   @carry_out(@flights.invalidate(path, Clock.monotonic()))
 }
 
-fn State.take_work(edit self) -> Job? { @unstarted.pop_front() }
+fn State.take_work(edit self) -> Job? {
+  if @work_limit is some(limit) and @fetching.size >= limit { return none }
+
+  // A client may be out of time and not have woken yet, and nothing should be fetched for it.
+  @carry_out(@flights.tick(Clock.monotonic()))
+  next = try @ready.pop_first()
+  @fetching.add(next.key)
+  next.value
+}
 
 fn State.is_wanted(self, attempt: Attempt) -> Bool { @wanted.has(attempt) }
 
@@ -148,4 +167,6 @@ fn State.complete(edit self, work: Work<Text>, take completion: Completion<Text,
   // If its last waiter has just run out of time, this call lists the work as abandoned.
   @carry_out(@flights.complete(work.attempt, completion, Clock.monotonic()))
   @wanted.swap_remove(work.attempt)
+  @fetching.swap_remove(work.attempt)
+  may_fetch.wake_all()
 }

@@ -118,6 +118,7 @@ test "whatever fails, each client gets one reply about its own page, and nothing
   expect Proxy.flights.waiter_count() == 0 and Proxy.flights.work_count() == 0
   expect Proxy.flights.queued_count() == 0
   expect Proxy.replies.is_empty() and Proxy.wanted.is_empty()
+  expect Proxy.ready.is_empty() and Proxy.fetching.is_empty()
 }
 
 // Answers, after a second, with the edition that the page had when the fetch began.
@@ -411,6 +412,12 @@ test "a fetch never reaches the origin if its clients have left by the time that
     == [(:timed_out, 100), (:timed_out, 10 + patience), (:ok(Frozen.of("/c")), 1150)]
   expect Traffic.spans
     == [Span { path: "/a", began: 0, ended: 150 }, Span { path: "/c", began: 150, ended: 1150 }]
+}
+
+test "a fetch that's still stopping gets nobody refused"
+    with Origin = LaggingOrigin {}, Proxy = State.new(Limits(work: 1, queue: 0)) {
+  expect timed_replies([("/a", 0, 100), ("/b", 110, 5000), ("/c", 120, 5000)])
+    == [(:timed_out, 100), (:ok(Frozen.of("/b")), 1150), (:overloaded, 120)]
 }
 
 test "a fetch that panics makes room at once"
