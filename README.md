@@ -117,6 +117,8 @@ fn load_scene(now: MonotonicTime) {
 - **Overload.** A request that needs new work gets `:overloaded` in the same call if, after that call's
   timeouts, the work under way and queued totals both limits added together. Whatever its priority, it
   pushes nobody out. A request that can join work is never refused.
+- **Choose a work limit that your process can afford,** in open files, connections and memory. Nothing
+  else holds work back, here or in demo/proxy.stet. Without one, every fetch begins at once.
 - **Set a queue limit.** Under steady overload, a long queue starts work just before its waiters time
   out, so the work is abandoned and nobody is served. Keep the queue short enough to get through well
   within your deadlines.
@@ -222,6 +224,7 @@ Where the proofs stop:
   missing reply and for abandoned work that it doesn't know of, are checked at run time. With limits,
   they check when queued pages are fetched, and that a refused client is told at once. They count at
   the origin that it never has more fetches than the work limit, and that none waits while it has fewer.
+  test/open_files.sh checks that 1,000 fetches run at once in a process that may have 1,024 open files.
 - That memory follows the most waiters and paused keys at once, however crowds come and go, queued or
   not, and even if failed keys are never asked for again, by tests/memory.tests.
 - A million waiters, a million queued keys and a million failed keys, by test/crowd.stet. It checks the

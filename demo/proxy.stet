@@ -14,7 +14,15 @@ pub type Reply = Outcome<Text, FetchError>
 
 // Runs `clients`, which may call `get` and `purge` from any number of tasks.
 pub fn serve<T: Owned>(clients: fn() -> T) -> T {
-  tasks.cancel_when(clients, () => tasks.workers(next_fetch, job => fetch(job.work, job.abandoned)))
+  // Only the work limit may hold a fetch back. By default, a pool has a limit of its own.
+  tasks.cancel_when(
+    clients,
+    () => tasks.workers(
+      max_tasks: tasks.unlimited,
+      next_fetch,
+      job => fetch(job.work, job.abandoned),
+    ),
+  )
 }
 
 pub fn get(path: Str, patience: Duration) -> Reply {
