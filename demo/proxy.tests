@@ -414,6 +414,27 @@ test "a fetch never reaches the origin if its clients have left by the time that
     == [Span { path: "/a", began: 0, ended: 150 }, Span { path: "/c", began: 150, ended: 1150 }]
 }
 
+test "nothing is fetched for a client who is out of time, but hasn't woken yet" {
+  _ = Proxy.look_up("/a", Notify.new(), Clock.monotonic() + 100ms)
+  _ = tasks.sleep(100ms)
+  expect Proxy.take_work() is none
+}
+
+test "fetches that wait for room begin in the order that their work was started"
+    with Origin = LaggingOrigin {}, Proxy = State.new(Limits(work: 3)) {
+  _ = timed_replies([
+    ("/a", 0, 100),
+    ("/b", 10, 100),
+    ("/c", 20, 100),
+    ("/y", 30, 5000),
+    ("/z", 40, 5000),
+    ("/x", 50, 5000),
+  ])
+
+  expect Traffic.spans.map(span => "{span.path} at {span.began}")
+    == ["/a at 0", "/b at 10", "/c at 20", "/y at 150", "/z at 160", "/x at 170"]
+}
+
 test "a fetch that's still stopping gets nobody refused"
     with Origin = LaggingOrigin {}, Proxy = State.new(Limits(work: 1, queue: 0)) {
   expect timed_replies([("/a", 0, 100), ("/b", 110, 5000), ("/c", 120, 5000)])
