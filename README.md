@@ -68,6 +68,11 @@ fn main() {
 - **Report every ending.** Complete work that panics or is stopped, as `:failed`. Otherwise new
   requests keep joining it for as long as anyone is still waiting. Cancel a waiter that's stopped, too.
   The demo does both with a `cleanup`.
+- **Time out the work yourself.** Waiters' deadlines don't bound it. Work that hangs is never abandoned
+  while new waiters keep joining it, and with a work limit it keeps its place, so queued work may never
+  start. Give it a time limit of its own. When that's up, stop it, and report it with
+  `complete(attempt, :failed("too slow"), now)`. Its waiters get that failure, its place is freed, and
+  a result that comes later is ignored.
 - **Identity.** Each request has a new `Ticket`, and each piece of work a new `Attempt`. They're
   plain numbers, as in `Int(attempt)` and `Attempt(7)`, so use them only with the coordinator that
   issued them.
@@ -122,6 +127,10 @@ fn load_scene(now: MonotonicTime) {
 - **Set a queue limit.** Under steady overload, a long queue starts work just before its waiters time
   out, so the work is abandoned and nobody is served. Keep the queue short enough to get through well
   within your deadlines.
+- **Don't let work wait for another key of the same coordinator.** It keeps its place while it waits.
+  With a work limit of 1, if a model's work requests its texture, the texture stays queued behind the
+  model at any priority, and without deadlines neither ends. A higher limit only takes more models.
+  Use a separate coordinator for the textures, or complete the model's work before you request them.
 - **A late timer delays starts.** A place that a timeout frees stays empty until a call reports the
   time. Work that starts later may then miss its own waiters' deadlines, so `tick` at `next_deadline()`.
 

@@ -306,6 +306,37 @@ test "work beyond the limit is queued, and starts in the call that frees a place
     == ["start d #3", "cy fails: down", "ed fails: down"]
 }
 
+test "work that hangs keeps its place for as long as its waiters overlap" {
+  var flights = Flights.new(Limits(work: 1))
+  _ = flights.request("a", "ann", at(2), at(0))
+  for second in 1..3600 {
+    for key in ["a", "b"] {
+      (_, actions) = flights.request(key, "bo", at(second + 2), at(second))
+      expect actions.abandon.is_empty() and actions.start.is_empty()
+    }
+  }
+}
+
+test "reporting hung work as failed frees its place, and its real result then changes nothing" {
+  var flights = Flights.new(Limits(work: 1))
+  expect described(flights.request("a", "ann", none, at(0)).1) == ["start a #0"]
+  expect described(flights.request("b", "bo", none, at(0)).1) == []
+  expect described(flights.complete(Attempt(0), :failed("too slow"), at(5)))
+    == ["start b #1", "ann fails: too slow"]
+
+  expect described(flights.complete(Attempt(0), :ok(7), at(6))) == []
+  expect flights.waiter_count() == 1 and flights.work_count() == 1
+  expect flights.current_attempt("a") is none and flights.current_attempt("b") == Attempt(1)
+}
+
+test "work that waits for another key keeps its place, however urgent that key is" {
+  var flights = Flights.new(Limits(work: 1))
+  expect described(flights.request("model", "scene", none, at(0)).1) == ["start model #0"]
+  expect described(flights.request("texture", "model", none, at(0), priority: 9).1) == []
+  expect described(flights.tick(at(3600))) == []
+  expect flights.work_count() == 1 and flights.queued_count() == 1
+}
+
 test "queued work keeps its turn when its first waiter leaves" {
   var flights = Flights.new(Limits(work: 1))
   _ = ask(edit flights, "a", "ann")
