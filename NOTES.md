@@ -1,10 +1,7 @@
 # Notes
 
 ## Open questions about the spec
-- Should a pause outlast an invalidation? The ticket for pauses doesn't mention invalidating. Read to
-  the letter, it would give a new request the failure of work that started before the invalidation,
-  which rule 5 forbids. So rule 5 wins: invalidating a key ends its pause, and the failure of
-  invalidated work pauses nothing. The cost is that a key that's invalidated often gets little rest.
+None.
 
 ## Rules that must always hold
 1. Every waiter gets exactly one outcome, even if it's queued, refused or answered from a pause.

@@ -1,4 +1,6 @@
 # Reviews
+Nothing below is still open. The release bug and the demo's two problems with its work limit are fixed,
+and README.md warns of work that hangs or waits for another key. The owner settled the rest as built.
 
 ## 2027-01-06, at 7b9e7fd (a second look, at what the review below left out)
 **One bug found.**
