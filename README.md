@@ -129,8 +129,9 @@ fn load_scene(now: MonotonicTime) {
   within your deadlines.
 - **Don't let work wait for another key of the same coordinator.** It keeps its place while it waits.
   With a work limit of 1, if a model's work requests its texture, the texture stays queued behind the
-  model at any priority, and without deadlines neither ends. A higher limit only takes more models.
-  Use a separate coordinator for the textures, or complete the model's work before you request them.
+  model at any priority, and without deadlines neither ends. The same happens with any limit, once
+  models hold every place. Use a separate coordinator for the textures, or complete the model's work
+  before you request them.
 - **A late timer delays starts.** A place that a timeout frees stays empty until a call reports the
   time. Work that starts later may then miss its own waiters' deadlines, so `tick` at `next_deadline()`.
 
