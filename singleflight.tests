@@ -2,6 +2,11 @@ type Flights = Coordinator<Text, Text, Int, Text>
 
 fn at(seconds: Int) -> MonotonicTime { MonotonicTime.distant_past() + seconds * 1s }
 
+fn error_text<T: Owned, E: Shown>(make: fn() -> T fails E) -> Text? {
+  _ = make() catch error { return "{error}" }
+  none
+}
+
 // Puts a call's actions into words, so that a test can check all of them at once.
 fn described(actions: Actions<Text, Text, Int, Text>) -> List<Text> {
   actions.abandon.map(work => "abandon {work.key} #{Int(work.attempt)}")
@@ -659,4 +664,60 @@ test "a failure needn't be copyable to be kept for a pause" {
   _ = flights.complete(Attempt(0), :failed(Connection { port_number: 80 }), at(0))
   (_, actions) = flights.request(1, 0, none, at(0))
   expect actions.deliver[0].outcome is :failed(failure) and failure.port_number == 80
+}
+
+test "an error says which limit or length was wrong" {
+  expect error_text(() => Limits(work: 0, queue: each(none, -1)))
+    == "the work limit must be 1 or more"
+  expect error_text(() => Limits(work: 1, queue: -1)) == "the queue limit must be 0 or more"
+  expect error_text(() => Pause(0s)) == "the pause must be longer than zero"
+}
+
+test "a cancellation is listed after the call's timeouts, and so is the work that it abandons" {
+  var flights = Flights.new()
+  _ = ask(edit flights, "a", "ann", at(7))
+  _ = ask(edit flights, "b", "bo", at(5))
+  (cy, _) = flights.request("c", "cy", none, at(0))
+  expect described(flights.cancel(cy, at(8))) == [
+    "abandon b #1", "abandon a #0", "abandon c #2", "bo times out", "ann times out",
+    "cy is canceled",
+  ]
+}
+
+test "a request is judged by its own time, even if that's earlier than the last" {
+  var flights = Flights.new()
+  _ = flights.tick(at(10))
+  expect described(flights.request("a", "ann", at(5), at(4)).1) == ["start a #0"]
+  expect flights.next_deadline() == at(5)
+  expect described(flights.tick(at(5))) == ["abandon a #0", "ann times out"]
+}
+
+test "queued work loses a waiter's priority in the call where that waiter times out" {
+  var flights = Flights.new(Limits(work: 1))
+  _ = ask(edit flights, "a", "ann")
+  _ = ask(edit flights, "b", "bo")
+  _ = ask(edit flights, "c", "cy", priority: 5)
+  _ = ask(edit flights, "b", "di", at(5), priority: 9)
+  if each(true, false) {
+    expect described(flights.complete(Attempt(0), :ok(7), at(4))) == ["start b #1", "ann gets 7"]
+  } else {
+    expect described(flights.complete(Attempt(0), :ok(7), at(5)))
+      == ["start c #2", "di times out", "ann gets 7"]
+  }
+}
+
+test "once invalidating has ended its pause, a key needs room like any other" {
+  var flights = after_failure(Limits(work: 1, queue: 0))
+  expect ask_at(edit flights, "b", "bo", 6) == ["start b #1"]
+  expect ask_at(edit flights, "a", "cy", 6) == ["cy fails: down"]
+  expect described(flights.invalidate("a", at(7))) == []
+  expect ask_at(edit flights, "a", "di", 7) == ["di is refused"]
+  expect described(flights.complete(Attempt(1), :ok(7), at(8))) == ["bo gets 7"]
+  expect ask_at(edit flights, "a", "ed", 8) == ["start a #2"]
+}
+
+test "a repeated failure still reports the time, and so ends a pause that's over" {
+  var flights = after_failure()
+  expect described(flights.complete(Attempt(0), :failed("down"), at(15))) == []
+  expect ask_at(edit flights, "a", "bo", 12) == ["start a #1"]
 }

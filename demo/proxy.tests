@@ -548,3 +548,26 @@ test "whatever fails, the origin has no more fetches than the work limit, and no
   replies = serve(() => tasks.map(["/x", "/y"], path => get(path, 1500ms)))
   expect replies == [:ok(Frozen.of("/x")), :ok(Frozen.of("/y"))]
 }
+
+test "a fetch that's purged while it waits for room is neither joined nor cached"
+    with Origin = LaggingOrigin {}, Proxy = State.new(Limits(work: 1)) {
+  sim.set_max_delay(0ms)
+  clients = [("/a", 0, 100), ("/b", 10, 5000), ("/b", 120, 5000), ("/b", 1200, 5000)]
+  replies = serve(() => tasks.map(clients, ((path, asks_at, patience)) => {
+    _ = tasks.sleep(asks_at * 1ms)
+    if asks_at == 120 { purge(path) }
+    (get(path, patience * 1ms), Traffic.now())
+  }))
+
+  page: Reply = :ok(Frozen.of("/b"))
+  expect replies == [(:timed_out, 100), (page, 1150), (page, 2150), (page, 2150)]
+  expect Traffic.spans.map(span => "{span.path} at {span.began}")
+    == ["/a at 0", "/b at 150", "/b at 1150"]
+}
+
+test "a client with no patience costs no fetch, but is served from the cache"
+    with Origin = LaggingOrigin {} {
+  expect timed_replies([("/a", 0, 0), ("/a", 10, 5000), ("/a", 2000, 0)])
+    == [(:timed_out, 0), (:ok(Frozen.of("/a")), 1010), (:ok(Frozen.of("/a")), 2000)]
+  expect Traffic.spans == [Span { path: "/a", began: 10, ended: 1010 }]
+}
