@@ -17,11 +17,7 @@ pub fn serve<T: Owned>(clients: fn() -> T) -> T {
   // Only the work limit may hold a fetch back. By default, a pool has a limit of its own.
   tasks.cancel_when(
     clients,
-    () => tasks.workers(
-      max_tasks: tasks.unlimited,
-      next_fetch,
-      job => fetch(job.work, job.abandoned),
-    ),
+    () => tasks.workers(max_tasks: tasks.unlimited, next_job, job => run(job)),
   )
 }
 
@@ -32,13 +28,13 @@ pub fn get(path: Str, patience: Duration) -> Reply {
     :miss(ticket) => ticket
   }
 
-  waiting = Waiting { ticket }
+  on_stop = LeaveOnStop { ticket }
 
   // Each client keeps its own timer, so no task has to watch `next_deadline`. When it runs out,
-  // `collect` reports the time, which starts queued work in any place that the client has freed.
+  // `leave` reports the time, which starts queued work in any place that the client has freed.
   _ = wake.wait_until(patience, () => Proxy.has_reply(ticket))
-  reply = Proxy.collect(ticket)
-  waiting.cancel_cleanup()
+  reply = Proxy.leave(ticket) else panic("every waiter gets an outcome")
+  on_stop.cancel_cleanup()
   reply
 }
 
@@ -46,20 +42,22 @@ pub fn purge(path: Str) { Proxy.purge(path) }
 
 // A panic or a limit can stop a task at any wait, and the coordinator still has to hear of it.
 // Otherwise work would go on for nobody, or new clients would keep joining a fetch that's dead.
-unique type Waiting { ticket: Ticket } cleanup Proxy.forget(ticket)
-unique type Fetching { work: Work<Text> } cleanup Proxy.complete(work, :failed(:no_answer))
+unique type LeaveOnStop { ticket: Ticket } cleanup Proxy.leave(ticket)
+unique type FailOnStop { work: Work<Text> } cleanup Proxy.complete(work, :failed(:no_answer))
 
 // This is woken when work starts, and when a fetch ends and so makes room.
 const may_fetch = Notify.new()
 
-fn next_fetch() -> tasks.Next<Job> { may_fetch.wait_for_item(() => Proxy.take_work()) }
+fn next_job() -> tasks.Next<Job> { may_fetch.wait_for_item(() => Proxy.take_job()) }
 
-fn fetch(work: Work<Text>, abandoned: Notify) {
-  fetching = Fetching { work }
+// Asks the origin for a page, and stops early if the work is abandoned.
+fn run(job: Job) {
+  work = job.work
+  on_stop = FailOnStop { work }
   answer = tasks.cancel_when(
     () => Origin.fetch(work.key),
     () => {
-      _ = abandoned.wait_until(test: () => not Proxy.is_wanted(work.attempt))
+      _ = job.wake.wait_until(test: () => Proxy.is_abandoned(work.attempt))
     },
   )
 
@@ -70,62 +68,37 @@ fn fetch(work: Work<Text>, abandoned: Notify) {
     :timed_out | :canceled | :malformed | :cut_short(_) => :failed(:no_answer)
   })
 
-  fetching.cancel_cleanup()
+  on_stop.cancel_cleanup()
 }
 
-pub shared port Proxy = State {
-  look_up,
-  has_reply,
-  collect,
-  forget,
-  purge,
-  take_work,
-  is_wanted,
-  complete,
-}
+pub shared port Proxy = State { look_up, has_reply, leave, purge, take_job, is_abandoned, complete }
 
 pub type Lookup = hit(Frozen<Text>) | miss(Ticket)
 
-// Each fetch has its own Notify, so that abandoning one doesn't wake all the others.
-pub data Job { work: Work<Text>, abandoned: Notify }
+// What a worker needs for one fetch.
+pub data Job { work: Work<Text>, wake: Notify }
 
-// A waiter is the Notify that wakes its client.
+// Each fetch has its own Notify, so that abandoning one doesn't wake all the others.
+type Fetch { wake: Notify, is_abandoned: Bool = false }
+
+// Work that `flights` starts is first in `ready`, and then in `at_origin`, and never in both.
 pub type State {
+  // A waiter is the Notify that wakes its client.
   flights: Coordinator<Text, Notify, Text, FetchError>,
   work_limit: Int?,
   cache: Map<Text, Frozen<Text>> = Map(),
-  // The fetches that the origin has. Abandoned work gives up its place in `flights` at once, but
-  // its fetch may take a while to stop, and stays here until it has.
-  fetching: Set<Attempt> = Set(),
-  // Started work that's waiting for room in `fetching`. No request here has a priority, so attempts
+  // The paths that are waiting for room at the origin. No request here has a priority, so attempts
   // start in the order of their numbers.
-  ready: SortedMap<Attempt, Job> = SortedMap.new(),
-  wanted: Map<Attempt, Notify> = Map(),
+  ready: SortedMap<Attempt, Text> = SortedMap.new(),
+  // The fetches that count against the work limit. Abandoned work gives up its place in `flights`
+  // at once, but its fetch may take a while to stop, and stays here until it has.
+  at_origin: Map<Attempt, Fetch> = Map(),
+  // The outcomes that their clients haven't taken yet.
   replies: Map<Ticket, Reply> = Map(),
 }
 
 pub fn State.new(limits: Limits? = none) -> State {
   State { flights: Coordinator.new(limits), work_limit: limits?.work }
-}
-
-fn State.carry_out(edit self, take actions: Actions<Text, Notify, Text, FetchError>) {
-  for work in actions.abandon {
-    abandoned = @wanted.swap_remove(work.attempt) else panic("only started work is abandoned")
-    abandoned.wake_all()
-    _ = @ready.remove(work.attempt)
-  }
-
-  for work in actions.start {
-    abandoned = Notify.new()
-    @wanted[work.attempt] = abandoned
-    _ = @ready.put(work.attempt, Job { work, abandoned })
-    may_fetch.wake_all()
-  }
-
-  for delivery in actions.deliver {
-    @replies[delivery.ticket] = delivery.outcome
-    delivery.waiter.wake_all()
-  }
 }
 
 fn State.look_up(edit self, path: Str, wake: Notify, deadline: MonotonicTime) -> Lookup {
@@ -137,14 +110,9 @@ fn State.look_up(edit self, path: Str, wake: Notify, deadline: MonotonicTime) ->
 
 fn State.has_reply(self, ticket: Ticket) -> Bool { @replies.has(ticket) }
 
-// Canceling does no harm if the outcome is already in, and otherwise it brings one.
-fn State.collect(edit self, ticket: Ticket) -> Reply {
-  @carry_out(@flights.cancel(ticket, Clock.monotonic()))
-  @replies.swap_remove(ticket) else panic("every waiter gets an outcome")
-}
-
-// Unlike `collect`, this is safe to repeat, as a cleanup has to be.
-fn State.forget(edit self, ticket: Ticket) {
+// Ends a client's wait, and returns its reply. Canceling does no harm if the outcome is already in,
+// and otherwise it brings one. A cleanup may repeat this call, which then returns none.
+fn State.leave(edit self, ticket: Ticket) -> Reply? {
   @carry_out(@flights.cancel(ticket, Clock.monotonic()))
   @replies.swap_remove(ticket)
 }
@@ -154,17 +122,21 @@ fn State.purge(edit self, path: Str) {
   @carry_out(@flights.invalidate(path, Clock.monotonic()))
 }
 
-fn State.take_work(edit self) -> Job? {
-  if @work_limit is some(limit) and @fetching.size >= limit { return none }
+// Moves the oldest work in `ready` to `at_origin`, if there's room.
+fn State.take_job(edit self) -> Job? {
+  if @work_limit is some(limit) and @at_origin.size >= limit { return none }
 
   // A client may be out of time and not have woken yet, and nothing should be fetched for it.
   @carry_out(@flights.tick(Clock.monotonic()))
   next = try @ready.pop_first()
-  @fetching.add(next.key)
-  next.value
+  wake = Notify.new()
+  @at_origin[next.key] = Fetch { wake }
+  Job { work: Work { attempt: next.key, key: next.value }, wake }
 }
 
-fn State.is_wanted(self, attempt: Attempt) -> Bool { @wanted.has(attempt) }
+fn State.is_abandoned(self, attempt: Attempt) -> Bool {
+  @at_origin.get(attempt)?.is_abandoned == true
+}
 
 fn State.complete(edit self, work: Work<Text>, take completion: Completion<Text, FetchError>) {
   // A page that was purged while it was being fetched may be stale, so it isn't cached.
@@ -172,9 +144,33 @@ fn State.complete(edit self, work: Work<Text>, take completion: Completion<Text,
     @cache[work.key] = Frozen.of(page)
   }
 
-  // If its last waiter has just run out of time, this call lists the work as abandoned.
+  // If its last waiter has just run out of time, this call lists the work as abandoned, so the
+  // fetch is only removed afterward.
   @carry_out(@flights.complete(work.attempt, completion, Clock.monotonic()))
-  @wanted.swap_remove(work.attempt)
-  @fetching.swap_remove(work.attempt)
+  @at_origin.swap_remove(work.attempt)
+
+  // If this fetch was abandoned, the work that took its place is already in `ready`. No start will
+  // announce that work again, and it has only now got room.
   may_fetch.wake_all()
+}
+
+fn State.carry_out(edit self, take actions: Actions<Text, Notify, Text, FetchError>) {
+  for work in actions.abandon { @abandon(work.attempt) }
+  for work in actions.start {
+    _ = @ready.put(work.attempt, work.key)
+    may_fetch.wake_all()
+  }
+
+  for delivery in actions.deliver {
+    @replies[delivery.ticket] = delivery.outcome
+    delivery.waiter.wake_all()
+  }
+}
+
+// Drops work that hasn't reached the origin, or else tells its fetch to stop.
+fn State.abandon(edit self, attempt: Attempt) {
+  if @ready.remove(attempt) is not none { return }
+  edit fetch = @at_origin.get(attempt) else panic("only started work is abandoned")
+  fetch.is_abandoned = true
+  fetch.wake.wake_all()
 }

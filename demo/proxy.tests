@@ -117,8 +117,7 @@ test "whatever fails, each client gets one reply about its own page, and nothing
 
   expect Proxy.flights.waiter_count() == 0 and Proxy.flights.work_count() == 0
   expect Proxy.flights.queued_count() == 0
-  expect Proxy.replies.is_empty() and Proxy.wanted.is_empty()
-  expect Proxy.ready.is_empty() and Proxy.fetching.is_empty()
+  expect Proxy.replies.is_empty() and Proxy.ready.is_empty() and Proxy.at_origin.is_empty()
 }
 
 // Answers, after a second, with the edition that the page had when the fetch began.
@@ -276,7 +275,8 @@ test "whichever tasks are stopped, the other clients are answered, and nothing i
       })
 
       expect Proxy.flights.waiter_count() == 0 and Proxy.flights.work_count() == 0
-      expect Proxy.replies.is_empty() and Proxy.wanted.is_empty()
+      expect Proxy.replies.is_empty() and Proxy.ready.is_empty()
+      expect Proxy.at_origin.all((_, fetch) => fetch.is_abandoned)
     })
   }
 }
@@ -286,7 +286,7 @@ test "a fetch isn't woken when other fetches are abandoned" {
   _ = serve(() => tasks.map_index(100, n => get("/{n}", (n + 1) * 1ms)))
 
   // Each one looks when it begins, and again when it's abandoned.
-  expect Proxy.is_wanted.calls.size <= 200
+  expect Proxy.is_abandoned.calls.size <= 200
 }
 
 type Departure = is_answered | times_out | is_canceled
@@ -417,7 +417,7 @@ test "a fetch never reaches the origin if its clients have left by the time that
 test "nothing is fetched for a client who is out of time, but hasn't woken yet" {
   _ = Proxy.look_up("/a", Notify.new(), Clock.monotonic() + 100ms)
   _ = tasks.sleep(100ms)
-  expect Proxy.take_work() is none
+  expect Proxy.take_job() is none
 }
 
 test "fetches that wait for room begin in the order that their work was started"
@@ -570,4 +570,24 @@ test "a client with no patience costs no fetch, but is served from the cache"
   expect timed_replies([("/a", 0, 0), ("/a", 10, 5000), ("/a", 2000, 0)])
     == [(:timed_out, 0), (:ok(Frozen.of("/a")), 1010), (:ok(Frozen.of("/a")), 2000)]
   expect Traffic.spans == [Span { path: "/a", began: 10, ended: 1010 }]
+}
+
+// This does without `serve`. In a test, its pool looks for a job again when a worker ends, and so
+// hides a missing wake that would leave /b waiting on the real clock.
+test "the end of an abandoned fetch wakes whoever waits for a job"
+    with Proxy = State.new(Limits(work: 1)) {
+  sim.set_max_delay(0ms)
+  _ = Proxy.look_up("/a", Notify.new(), Clock.monotonic() + 100ms)
+  first = Proxy.take_job() else panic("there's room for one")
+  _ = tasks.sleep(100ms)
+  _ = Proxy.look_up("/b", Notify.new(), Clock.monotonic() + 5s)
+  (next, _) = tasks.all(
+    () => next_job(),
+    () => {
+      _ = tasks.sleep(50ms)
+      Proxy.complete(first.work, :failed(:no_answer))
+    },
+  )
+
+  expect next is :ok(job) and job.work.key == "/b" and Traffic.now() == 150
 }
