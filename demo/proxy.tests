@@ -1,24 +1,12 @@
 import runtime
 import sim
+import ./origins { EchoOrigin, Editions, NewsOrigin, Newsroom, Span, Traffic, TrafficLog }
 
-// Answers with the path, after a second. It notes each fetch that's stopped before then, and when.
-type EchoOrigin {}
+with Traffic = TrafficLog { made: Clock.monotonic() }, Newsroom = Editions {}
+with Origin = EchoOrigin {}, Proxy = State.new()
 
-EchoOrigin is Origin {
-  fn fetch(self, path: Str) -> Origin.fetch {
-    if tasks.sleep(1s) is :woke { return :page(path) }
-    Stops.note(path)
-    :canceled
-  }
-}
-
-shared port Stops = StopLog { note }
-
-type StopLog { stopped: List<(Text, MonotonicTime)> = [] }
-
-fn StopLog.note(edit self, path: Str) { @stopped.push((path, Clock.monotonic())) }
-
-with Stops = StopLog {}, Origin = EchoOrigin {}, Proxy = State.new()
+// It takes a while to stop a fetch.
+const lagging = EchoOrigin { stops_in: 50ms }
 
 test "a stampede makes one fetch, which outlasts the clients that give up" {
   replies = serve(() => tasks.map_index(200, n => get("/a", if n % 2 == 0 { 10ms } else { 5s })))
@@ -41,7 +29,6 @@ test "a client has its reply as soon as the origin answers, or at its own deadli
 
 test "a fetch is stopped as soon as its last client leaves, and no other fetch is" {
   sim.set_max_delay(0ms)
-  began = Clock.monotonic()
   leaves_by_cancel = each(true, false)
   (_, _, other) = serve(
     () => tasks.all(
@@ -56,7 +43,8 @@ test "a fetch is stopped as soon as its last client leaves, and no other fetch i
     )
   )
 
-  expect Stops.stopped == [("/a", began + 300ms)]
+  expect Traffic.spans.sorted_by(span => span.path[..])
+    == [Span { path: "/a", began: 0, ended: 300 }, Span { path: "/b", began: 0, ended: 1000 }]
   expect other == :ok(Frozen.of("/b"))
 }
 
@@ -120,26 +108,6 @@ test "whatever fails, each client gets one reply about its own page, and nothing
   expect Proxy.replies.is_empty() and Proxy.ready.is_empty() and Proxy.at_origin.is_empty()
 }
 
-// Answers, after a second, with the edition that the page had when the fetch began.
-type NewsOrigin {}
-
-NewsOrigin is Origin {
-  fn fetch(self, _path: Str) -> Origin.fetch {
-    edition = Newsroom.edition()
-    if tasks.sleep(1s) is :woke { :page("{edition}") } else { :canceled }
-  }
-}
-
-shared port Newsroom = Editions { edition, publish }
-
-type Editions { latest: Int = 0 }
-
-fn Editions.edition(self) -> Int { @latest }
-
-fn Editions.publish(edit self) { @latest += 1 }
-
-with Newsroom = Editions {}
-
 fn revise_news() {
   Newsroom.publish()
   purge("/news")
@@ -182,30 +150,6 @@ test "whatever fails, nobody gets a page that was purged before they asked"
   })))
 }
 
-// Panics partway through a fetch, whenever the test has said that it should.
-type BuggyOrigin {}
-
-BuggyOrigin is Origin {
-  fn fetch(self, path: Str) -> Origin.fetch {
-    if tasks.sleep(500ms) is not :woke { return :canceled }
-    if Bugs.strikes() { panic("the origin's provider has a bug") }
-    if tasks.sleep(500ms) is :woke { :page(path) } else { :canceled }
-  }
-}
-
-shared port Bugs = BugPlan { strikes }
-
-// Says for each fetch in turn whether it panics. Those past the end don't.
-type BugPlan { plan: Deque<Bool> }
-
-fn BugPlan.new(plan: [Bool]) -> BugPlan {
-  var bugs = BugPlan { plan: Deque() }
-  for strikes in plan { bugs.plan.push_back(strikes) }
-  bugs
-}
-
-fn BugPlan.strikes(edit self) -> Bool { @plan.pop_front() else false }
-
 // A client that's stopped after a while, as a server's request is by a panic or a limit.
 fn get_until_stopped(path: Str, lifetime: Duration) {
   _ = tasks.isolated(
@@ -216,19 +160,8 @@ fn get_until_stopped(path: Str, lifetime: Duration) {
   ) catch tasks.StopReport(_) {}
 }
 
-test "a fetch that panics gives up its place"
-    with Bugs = BugPlan.new([true]), Origin = BuggyOrigin {}, Proxy = State.new(Limits(work: 1)) {
-  sim.allow_panics(1)
-  replies = serve(() => tasks.map_index(2, n => {
-    _ = tasks.sleep(n * 100ms)
-    get("/{n}", 1m)
-  }))
-
-  expect replies == [:failed(Frozen.of(:no_answer)), :ok(Frozen.of("/1"))]
-}
-
 test "a fetch that panics fails its clients, and the next client asks again"
-    with Bugs = BugPlan.new([true]), Origin = BuggyOrigin {} {
+    with Origin = EchoOrigin { panics_on: :turns([true]), panics_after: 500ms } {
   sim.allow_panics(1)
 
   // Each client comes before the last one's patience has run out.
@@ -246,7 +179,9 @@ test "a client that's stopped gives up its fetch, and leaves no reply behind" {
     get_until_stopped("/a", 10ms)
     _ = tasks.sleep(5s)
     expect Proxy.replies.is_empty()
-    expect Stops.stopped.map(stop => stop.0) == ["/a"]
+
+    // Left alone, the fetch would have taken a second.
+    expect Traffic.spans is [Span { path: "/a", ended: some(ended), .. }] and ended < 1000
   })
 }
 
@@ -261,7 +196,7 @@ test "whichever tasks are stopped, the other clients are answered, and nothing i
 ) {
   sim.set_max_delay(0ms)
   sim.allow_panics(10)
-  with Bugs = BugPlan.new(panics), Origin = BuggyOrigin {} {
+  with Origin = EchoOrigin { panics_on: :turns(panics), panics_after: 500ms } {
     serve(() => {
       _ = tasks.map(visitors, visitor => {
         path = if visitor.is_for_news { "/news" } else { "/shop" }
@@ -344,48 +279,6 @@ test "a client that gives up passes its place on, and one that gives up in the q
   expect Clock.monotonic() - began == 1300ms
 }
 
-// Takes a while over a page, and a while to stop. Its fetch of one page may panic after 100 ms.
-type LaggingOrigin { takes: Duration = 1s, stops_in: Duration = 50ms, panics_on: Text? = none }
-
-LaggingOrigin is Origin {
-  fn fetch(self, path: Str) -> Origin.fetch {
-    _open = OpenFetch { index: Traffic.begin(path) }
-    if @panics_on == path and tasks.sleep(100ms) is :woke {
-      panic("the origin's provider has a bug")
-    }
-
-    if tasks.sleep(@takes) is :woke { return :page(path) }
-    _ = as_cleanup(() => tasks.sleep(@stops_in))
-    :canceled
-  }
-}
-
-unique type OpenFetch { index: Size } cleanup Traffic.end(index)
-
-shared port Traffic = TrafficLog { now, begin, end }
-
-// A fetch as the origin saw it. Times are in ms since the log was made.
-data Span { path: Text, began: Int, ended: Int? }
-
-type TrafficLog { made: MonotonicTime, spans: List<Span> = [], open: Int = 0, most_open: Int = 0 }
-
-fn TrafficLog.now(self) -> Int { (Clock.monotonic() - @made).ms() }
-
-fn TrafficLog.begin(edit self, path: Str) -> Size {
-  index = @spans.size
-  @spans.push(Span { path, began: @now(), ended: none })
-  @open += 1
-  @most_open = max(@most_open, @open)
-  index
-}
-
-fn TrafficLog.end(edit self, index: Size) {
-  @spans[index].ended = @now()
-  @open -= 1
-}
-
-with Traffic = TrafficLog { made: Clock.monotonic() }
-
 // Each client has a path, a time to ask at and a patience. Returns their replies, and when they
 // came.
 fn timed_replies(clients: [(Text, Int, Int)]) -> List<(Reply, Int)> {
@@ -397,7 +290,7 @@ fn timed_replies(clients: [(Text, Int, Int)]) -> List<(Reply, Int)> {
 }
 
 test "an abandoned fetch counts against the work limit until it has ended"
-    with Origin = LaggingOrigin {}, Proxy = State.new(Limits(work: 1)) {
+    with Origin = lagging, Proxy = State.new(Limits(work: 1)) {
   expect timed_replies([("/a", 0, 100), ("/b", 10, 5000)])
     == [(:timed_out, 100), (:ok(Frozen.of("/b")), 1150)]
   expect Traffic.spans
@@ -405,7 +298,7 @@ test "an abandoned fetch counts against the work limit until it has ended"
 }
 
 test "a fetch never reaches the origin if its clients have left by the time that there's room"
-    with Origin = LaggingOrigin {}, Proxy = State.new(Limits(work: 1)) {
+    with Origin = lagging, Proxy = State.new(Limits(work: 1)) {
   // With the longer patience, the client's deadline ties with the end of the first fetch.
   patience = each(110, 140)
   expect timed_replies([("/a", 0, 100), ("/b", 10, patience), ("/c", 20, 5000)])
@@ -421,7 +314,7 @@ test "nothing is fetched for a client who is out of time, but hasn't woken yet" 
 }
 
 test "fetches that wait for room begin in the order that their work was started"
-    with Origin = LaggingOrigin {}, Proxy = State.new(Limits(work: 3)) {
+    with Origin = lagging, Proxy = State.new(Limits(work: 3)) {
   _ = timed_replies([
     ("/a", 0, 100),
     ("/b", 10, 100),
@@ -436,13 +329,13 @@ test "fetches that wait for room begin in the order that their work was started"
 }
 
 test "a fetch that's still stopping gets nobody refused"
-    with Origin = LaggingOrigin {}, Proxy = State.new(Limits(work: 1, queue: 0)) {
+    with Origin = lagging, Proxy = State.new(Limits(work: 1, queue: 0)) {
   expect timed_replies([("/a", 0, 100), ("/b", 110, 5000), ("/c", 120, 5000)])
     == [(:timed_out, 100), (:ok(Frozen.of("/b")), 1150), (:overloaded, 120)]
 }
 
 test "a fetch that panics makes room at once"
-    with Origin = LaggingOrigin { panics_on: "/a" }, Proxy = State.new(Limits(work: 1)) {
+    with Origin = EchoOrigin { panics_on: :page("/a") }, Proxy = State.new(Limits(work: 1)) {
   sim.allow_panics(1)
   expect timed_replies([("/a", 0, 5000), ("/b", 10, 5000)])
     == [(:failed(Frozen.of(:no_answer)), 100), (:ok(Frozen.of("/b")), 1100)]
@@ -451,7 +344,7 @@ test "a fetch that panics makes room at once"
 }
 
 test "the work limit holds while a thousand clients time out in turn"
-    with Origin = LaggingOrigin { takes: 2s, stops_in: each(0ms, 50ms) },
+    with Origin = EchoOrigin { takes: 2s, stops_in: each(0ms, 50ms) },
       Proxy = State.new(Limits(work: 2)) {
   replies = timed_replies(List.filled_by(1000, n => ("/{n}", n, 1000)))
   expect Traffic.most_open == 2
@@ -501,10 +394,10 @@ test "the origin has no more fetches than the work limit, and none waits while i
 ) {
   sim.set_max_delay(0ms)
   sim.allow_panics(shoppers.size)
-  origin = LaggingOrigin {
+  origin = EchoOrigin {
     takes: (3 * takes + 1) * beat * 1ms,
     stops_in: 3 * stops_in * beat * 1ms,
-    panics_on: "/0",
+    panics_on: :page("/0"),
   }
 
   stays = with Origin = origin, Proxy = State.new(Limits(work, queue)) {
@@ -536,7 +429,7 @@ test "the origin has no more fetches than the work limit, and none waits while i
 }
 
 test "whatever fails, the origin has no more fetches than the work limit, and no room is lost"
-    with Origin = LaggingOrigin { stops_in: 500ms }, Proxy = State.new(Limits(work: 2)) {
+    with Origin = EchoOrigin { stops_in: 500ms }, Proxy = State.new(Limits(work: 2)) {
   simulate(() => serve(() => tasks.each_index(6, n => {
     _ = tasks.sleep(Sim.below(4) * 250ms)
     _ = get("/{n % 4}", Sim.below(4) * 500ms)
@@ -550,7 +443,7 @@ test "whatever fails, the origin has no more fetches than the work limit, and no
 }
 
 test "a fetch that's purged while it waits for room is neither joined nor cached"
-    with Origin = LaggingOrigin {}, Proxy = State.new(Limits(work: 1)) {
+    with Origin = lagging, Proxy = State.new(Limits(work: 1)) {
   sim.set_max_delay(0ms)
   clients = [("/a", 0, 100), ("/b", 10, 5000), ("/b", 120, 5000), ("/b", 1200, 5000)]
   replies = serve(() => tasks.map(clients, ((path, asks_at, patience)) => {
@@ -566,7 +459,7 @@ test "a fetch that's purged while it waits for room is neither joined nor cached
 }
 
 test "a client with no patience costs no fetch, but is served from the cache"
-    with Origin = LaggingOrigin {} {
+    with Origin = lagging {
   expect timed_replies([("/a", 0, 0), ("/a", 10, 5000), ("/a", 2000, 0)])
     == [(:timed_out, 0), (:ok(Frozen.of("/a")), 1010), (:ok(Frozen.of("/a")), 2000)]
   expect Traffic.spans == [Span { path: "/a", began: 10, ended: 1010 }]
