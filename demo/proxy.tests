@@ -5,66 +5,99 @@ import ./origins { EchoOrigin, Editions, NewsOrigin, Newsroom, Span, Traffic, Tr
 with Traffic = TrafficLog { made: Clock.monotonic() }, Newsroom = Editions {}
 with Origin = EchoOrigin {}, Proxy = State.new()
 
-// It takes a while to stop a fetch.
+// This origin takes a while to stop a fetch.
 const lagging = EchoOrigin { stops_in: 50ms }
 
+fn served(page: Text) -> Reply { :ok(Frozen.of(page)) }
+
+fn failed(error: FetchError) -> Reply { :failed(Frozen.of(error)) }
+
+// Times are in ms. A client may purge its page just before it asks, and may have its task canceled
+// when its patience runs out, in place of giving a deadline.
+data Client { path: Text, asks_at: Int, patience: Int, purges: Bool, cancels: Bool }
+
+fn Client.new(
+  path: Text,
+  asks_at: Int,
+  patience: Int,
+  purges: Bool = false,
+  cancels: Bool = false,
+) -> Client {
+  Client { path, asks_at, patience, purges, cancels }
+}
+
+fn Client.visit(self) -> Reply {
+  _ = tasks.sleep(@asks_at * 1ms)
+  if @purges { purge(@path) }
+  if not @cancels { return get(@path, @patience * 1ms) }
+  tasks.cancel_when(() => get(@path, forever), () => { _ = tasks.sleep(@patience * 1ms) })
+}
+
+// Runs the proxy for these clients. Returns their replies, and when they came.
+fn timed_replies(clients: [Client]) -> List<(Reply, Int)> {
+  sim.set_max_delay(0ms)
+  serve(() => tasks.map(clients, client => (client.visit(), Traffic.now())))
+}
+
+// The fetches that the origin has seen, and when each began.
+fn fetch_starts() -> List<Text> { Traffic.spans.map(span => "{span.path} at {span.began}") }
+
+// Call this once every client has left.
+fn expect_nothing_left_over() {
+  expect Proxy.flights.waiter_count() == 0 and Proxy.flights.work_count() == 0
+  expect Proxy.flights.queued_count() == 0
+  expect Proxy.replies.is_empty() and Proxy.ready.is_empty()
+  expect Proxy.at_origin.all((_, fetch) => fetch.is_abandoned)
+
+  // A fetch that the last client has just abandoned needs a moment to end.
+  _ = tasks.sleep(1ms)
+  expect Proxy.at_origin.is_empty()
+}
+
 test "a stampede makes one fetch, which outlasts the clients that give up" {
-  replies = serve(() => tasks.map_index(200, n => get("/a", if n % 2 == 0 { 10ms } else { 5s })))
+  replies =
+    timed_replies(List.filled_by(200, n => Client("/a", 0, if n % 2 == 0 { 10 } else { 5000 })))
   expect Origin.fetch.calls.size == 1
   for n, reply in replies {
-    expect reply == if n % 2 == 0 { :timed_out } else { :ok(Frozen.of("/a")) }
+    expect reply == if n % 2 == 0 { (:timed_out, 10) } else { (served("/a"), 1000) }
   }
 }
 
 test "a client has its reply as soon as the origin answers, or at its own deadline" {
-  sim.set_max_delay(0ms)
-  began = Clock.monotonic()
-  waits = serve(() => tasks.map([300ms, 5s, 1h], patience => {
-    _ = get("/a", patience)
-    Clock.monotonic() - began
-  }))
-
-  expect waits == [300ms, 1s, 1s]
+  expect timed_replies([Client("/a", 0, 300), Client("/a", 0, 5000), Client("/a", 0, 3_600_000)])
+    == [(:timed_out, 300), (served("/a"), 1000), (served("/a"), 1000)]
 }
 
 test "a fetch is stopped as soon as its last client leaves, and no other fetch is" {
-  sim.set_max_delay(0ms)
-  leaves_by_cancel = each(true, false)
-  (_, _, other) = serve(
-    () => tasks.all(
-      () => get("/a", 100ms),
-      () => if leaves_by_cancel {
-        tasks.cancel_when(() => get("/a", 5s), () => { _ = tasks.sleep(300ms) })
-      } else {
-        get("/a", 300ms)
-      },
-      // This client keeps the proxy going, since its end would stop every fetch.
-      () => get("/b", 5s),
-    )
-  )
+  replies = timed_replies([
+    Client("/a", 0, 100),
+    Client("/a", 0, 300, cancels: each(true, false)),
+    // This client keeps the proxy going, since its end would stop every fetch.
+    Client("/b", 0, 5000),
+  ])
 
   expect Traffic.spans.sorted_by(span => span.path[..])
     == [Span { path: "/a", began: 0, ended: 300 }, Span { path: "/b", began: 0, ended: 1000 }]
-  expect other == :ok(Frozen.of("/b"))
+  expect replies[2] == (served("/b"), 1000)
 }
 
 test "a page is served from the cache until it's purged, and other pages stay there" {
   serve(() => {
-    for path in ["/a", "/b"] { expect get(path, 5s) == :ok(Frozen.of(path)) }
+    for path in ["/a", "/b"] { expect get(path, 5s) == served(path) }
     Origin.fetch.answer_next(:page("new"))
-    expect get("/a", 5s) == :ok(Frozen.of("/a"))
+    expect get("/a", 5s) == served("/a")
     purge("/a")
-    expect get("/b", 5s) == :ok(Frozen.of("/b"))
-    expect get("/a", 5s) == :ok(Frozen.of("new"))
-    expect get("/a", 5s) == :ok(Frozen.of("new"))
+    expect get("/b", 5s) == served("/b")
+    expect get("/a", 5s) == served("new")
+    expect get("/a", 5s) == served("new")
   })
 }
 
 test "an origin that doesn't answer fails its clients, and is asked again by the next" {
   serve(() => {
     Origin.fetch.answer_next(each(:timed_out, :malformed))
-    expect get("/a", 1m) == :failed(Frozen.of(:no_answer))
-    expect get("/a", 1m) == :ok(Frozen.of("/a"))
+    expect get("/a", 1m) == failed(:no_answer)
+    expect get("/a", 1m) == served("/a")
   })
 }
 
@@ -76,7 +109,7 @@ test "a client whose task is canceled stops waiting" {
 test "neither a failure nor a page that was purged on its way is cached" {
   serve(() => {
     Origin.fetch.answer_next(:down)
-    expect get("/a", 5s) == :failed(Frozen.of(:down))
+    expect get("/a", 5s) == failed(:down)
     _ = tasks.all(
       () => get("/a", 5s),
       () => {
@@ -86,7 +119,7 @@ test "neither a failure nor a page that was purged on its way is cached" {
     )
 
     expect Proxy.cache.is_empty()
-    expect get("/a", 5s) == :ok(Frozen.of("/a")) and Proxy.cache.has("/a")
+    expect get("/a", 5s) == served("/a") and Proxy.cache.has("/a")
   })
 }
 
@@ -103,9 +136,7 @@ test "whatever fails, each client gets one reply about its own page, and nothing
     if reply is :ok(page) { expect page.value == path }
   })))
 
-  expect Proxy.flights.waiter_count() == 0 and Proxy.flights.work_count() == 0
-  expect Proxy.flights.queued_count() == 0
-  expect Proxy.replies.is_empty() and Proxy.ready.is_empty() and Proxy.at_origin.is_empty()
+  expect_nothing_left_over()
 }
 
 fn revise_news() {
@@ -131,8 +162,8 @@ test "a purged fetch isn't cached, even if it ends while a newer one is under wa
     )
   )
 
-  expect before == :ok(Frozen.of("0"))
-  expect after == :ok(Frozen.of("1")) and later == after
+  expect before == served("0")
+  expect after == served("1") and later == after
   expect Origin.fetch.calls.size == 2
 }
 
@@ -165,12 +196,8 @@ test "a fetch that panics fails its clients, and the next client asks again"
   sim.allow_panics(1)
 
   // Each client comes before the last one's patience has run out.
-  replies = serve(() => tasks.map_index(3, n => {
-    _ = tasks.sleep(n * 50s)
-    get("/a", 1m)
-  }))
-
-  expect replies == [:failed(Frozen.of(:no_answer)), :ok(Frozen.of("/a")), :ok(Frozen.of("/a"))]
+  expect timed_replies(List.filled_by(3, n => Client("/a", n * 50_000, 60_000)))
+    == [(failed(:no_answer), 500), (served("/a"), 51_000), (served("/a"), 100_000)]
 }
 
 test "a client that's stopped gives up its fetch, and leaves no reply behind" {
@@ -185,10 +212,10 @@ test "a client that's stopped gives up its fetch, and leaves no reply behind" {
   })
 }
 
-type Beats = Int where 0 <= it <= 5
+type QuarterSeconds = Int where 0 <= it <= 5
 
 // With a lifetime, a visitor is stopped once that's over.
-data Visitor { is_for_news: Bool, delay: Beats, lifetime: Beats? }
+data Visitor { is_for_news: Bool, delay: QuarterSeconds, lifetime: QuarterSeconds? }
 
 test "whichever tasks are stopped, the other clients are answered, and nothing is left over" (
   visitors: [Visitor; 5],
@@ -201,24 +228,20 @@ test "whichever tasks are stopped, the other clients are answered, and nothing i
       _ = tasks.map(visitors, visitor => {
         path = if visitor.is_for_news { "/news" } else { "/shop" }
         _ = tasks.sleep(visitor.delay * 250ms)
-        if visitor.lifetime is some(beats) { return get_until_stopped(path, beats * 250ms) }
+        if visitor.lifetime is some(life) { return get_until_stopped(path, life * 250ms) }
 
         // No fetch takes over a second, so nobody has reason to wait for longer.
         reply = get(path, 1100ms)
-        expect reply == :ok(Frozen.of(path))
-          or (panics.has(true) and reply == :failed(Frozen.of(:no_answer)))
+        expect reply == served(path) or (panics.has(true) and reply == failed(:no_answer))
       })
 
-      expect Proxy.flights.waiter_count() == 0 and Proxy.flights.work_count() == 0
-      expect Proxy.replies.is_empty() and Proxy.ready.is_empty()
-      expect Proxy.at_origin.all((_, fetch) => fetch.is_abandoned)
+      expect_nothing_left_over()
     })
   }
 }
 
 test "a fetch isn't woken when other fetches are abandoned" {
-  sim.set_max_delay(0ms)
-  _ = serve(() => tasks.map_index(100, n => get("/{n}", (n + 1) * 1ms)))
+  _ = timed_replies(List.filled_by(100, n => Client("/{n}", 0, n + 1)))
 
   // Each one looks when it begins, and again when it's abandoned.
   expect Proxy.is_abandoned.calls.size <= 200
@@ -233,66 +256,44 @@ fn waits_so_far() -> Int { runtime.read(:turns) else panic("the runtime counts w
 // Returns how many times any task waited, while this many clients came and went.
 fn waits_for(clients: Int, habits: Habits) -> Int {
   before = waits_so_far()
-  _ = serve(() => tasks.map_index(clients, n => {
-    path = "/{clients}/{n / habits.clients_per_page}"
-    _ = tasks.sleep(n * 1ms)
-    if habits.purges { purge(path) }
-    match habits.departures[n % 3] {
-      :is_answered => get(path, 5s)
-      :times_out => get(path, 500ms)
-      :is_canceled => tasks.cancel_when(() => get(path, 5s), () => { _ = tasks.sleep(500ms) })
-    }
+  _ = timed_replies(List.filled_by(clients, n => {
+    departure = habits.departures[n % 3]
+    Client(
+      "/{clients}/{n / habits.clients_per_page}",
+      asks_at: n,
+      patience: if departure is :is_answered { 5000 } else { 500 },
+      purges: habits.purges,
+      cancels: departure is :is_canceled,
+    )
   }))
 
   waits_so_far() - before
 }
 
 test "however clients share pages and leave, wakes grow no faster than clients" (habits: Habits) {
-  sim.set_max_delay(0ms)
   expect waits_for(240, habits) <= 4 * waits_for(60, habits)
 }
 
 test "a cold cache fetches a few pages at a time, and tells the overflow at once"
     with Proxy = State.new(Limits(work: 2, queue: 3)) {
-  sim.set_max_delay(0ms)
-  began = Clock.monotonic()
-  ends = serve(() => tasks.map_index(50, n => (get("/{n}", 1m), Clock.monotonic() - began)))
-  served = ends.filter(end => end.0 is :ok(_))
-  expect served.map(end => end.1).sorted() == [1s, 1s, 2s, 2s, 3s]
-  expect ends.count(end => end == (:overloaded, 0s)) == 45
+  replies = timed_replies(List.filled_by(50, n => Client("/{n}", 0, 60_000)))
+  served_at = replies.filter(reply => reply.0 is :ok(_)).map(reply => reply.1)
+  expect served_at.sorted() == [1000, 1000, 2000, 2000, 3000]
+  expect replies.count(reply => reply == (:overloaded, 0)) == 45
   expect Origin.fetch.calls.size == 5
 }
 
 test "a client that gives up passes its place on, and one that gives up in the queue costs no fetch"
     with Proxy = State.new(Limits(work: 1)) {
-  sim.set_max_delay(0ms)
-  began = Clock.monotonic()
-  replies = serve(
-    () => tasks.map([(0ms, 300ms), (10ms, 100ms), (20ms, 5s)], ((delay, patience)) => {
-      _ = tasks.sleep(delay)
-      get("/{delay.ms()}", patience)
-    })
-  )
-
-  expect replies == [:timed_out, :timed_out, :ok(Frozen.of("/20"))]
-  expect Origin.fetch.calls.map(call => call.args.path) == ["/0", "/20"]
-  expect Clock.monotonic() - began == 1300ms
-}
-
-// Each client has a path, a time to ask at and a patience. Returns their replies, and when they
-// came.
-fn timed_replies(clients: [(Text, Int, Int)]) -> List<(Reply, Int)> {
-  sim.set_max_delay(0ms)
-  serve(() => tasks.map(clients, ((path, asks_at, patience)) => {
-    _ = tasks.sleep(asks_at * 1ms)
-    (get(path, patience * 1ms), Traffic.now())
-  }))
+  expect timed_replies([Client("/a", 0, 300), Client("/b", 10, 100), Client("/c", 20, 5000)])
+    == [(:timed_out, 300), (:timed_out, 110), (served("/c"), 1300)]
+  expect fetch_starts() == ["/a at 0", "/c at 300"] and Traffic.now() == 1300
 }
 
 test "an abandoned fetch counts against the work limit until it has ended"
     with Origin = lagging, Proxy = State.new(Limits(work: 1)) {
-  expect timed_replies([("/a", 0, 100), ("/b", 10, 5000)])
-    == [(:timed_out, 100), (:ok(Frozen.of("/b")), 1150)]
+  expect timed_replies([Client("/a", 0, 100), Client("/b", 10, 5000)])
+    == [(:timed_out, 100), (served("/b"), 1150)]
   expect Traffic.spans
     == [Span { path: "/a", began: 0, ended: 150 }, Span { path: "/b", began: 150, ended: 1150 }]
 }
@@ -301,8 +302,8 @@ test "a fetch never reaches the origin if its clients have left by the time that
     with Origin = lagging, Proxy = State.new(Limits(work: 1)) {
   // With the longer patience, the client's deadline ties with the end of the first fetch.
   patience = each(110, 140)
-  expect timed_replies([("/a", 0, 100), ("/b", 10, patience), ("/c", 20, 5000)])
-    == [(:timed_out, 100), (:timed_out, 10 + patience), (:ok(Frozen.of("/c")), 1150)]
+  expect timed_replies([Client("/a", 0, 100), Client("/b", 10, patience), Client("/c", 20, 5000)])
+    == [(:timed_out, 100), (:timed_out, 10 + patience), (served("/c"), 1150)]
   expect Traffic.spans
     == [Span { path: "/a", began: 0, ended: 150 }, Span { path: "/c", began: 150, ended: 1150 }]
 }
@@ -316,29 +317,29 @@ test "nothing is fetched for a client who is out of time, but hasn't woken yet" 
 test "fetches that wait for room begin in the order that their work was started"
     with Origin = lagging, Proxy = State.new(Limits(work: 3)) {
   _ = timed_replies([
-    ("/a", 0, 100),
-    ("/b", 10, 100),
-    ("/c", 20, 100),
-    ("/y", 30, 5000),
-    ("/z", 40, 5000),
-    ("/x", 50, 5000),
+    Client("/a", 0, 100),
+    Client("/b", 10, 100),
+    Client("/c", 20, 100),
+    Client("/y", 30, 5000),
+    Client("/z", 40, 5000),
+    Client("/x", 50, 5000),
   ])
 
-  expect Traffic.spans.map(span => "{span.path} at {span.began}")
+  expect fetch_starts()
     == ["/a at 0", "/b at 10", "/c at 20", "/y at 150", "/z at 160", "/x at 170"]
 }
 
 test "a fetch that's still stopping gets nobody refused"
     with Origin = lagging, Proxy = State.new(Limits(work: 1, queue: 0)) {
-  expect timed_replies([("/a", 0, 100), ("/b", 110, 5000), ("/c", 120, 5000)])
-    == [(:timed_out, 100), (:ok(Frozen.of("/b")), 1150), (:overloaded, 120)]
+  expect timed_replies([Client("/a", 0, 100), Client("/b", 110, 5000), Client("/c", 120, 5000)])
+    == [(:timed_out, 100), (served("/b"), 1150), (:overloaded, 120)]
 }
 
 test "a fetch that panics makes room at once"
     with Origin = EchoOrigin { panics_on: :page("/a") }, Proxy = State.new(Limits(work: 1)) {
   sim.allow_panics(1)
-  expect timed_replies([("/a", 0, 5000), ("/b", 10, 5000)])
-    == [(:failed(Frozen.of(:no_answer)), 100), (:ok(Frozen.of("/b")), 1100)]
+  expect timed_replies([Client("/a", 0, 5000), Client("/b", 10, 5000)])
+    == [(failed(:no_answer), 100), (served("/b"), 1100)]
   expect Traffic.spans
     == [Span { path: "/a", began: 0, ended: 100 }, Span { path: "/b", began: 100, ended: 1100 }]
 }
@@ -346,7 +347,7 @@ test "a fetch that panics makes room at once"
 test "the work limit holds while a thousand clients time out in turn"
     with Origin = EchoOrigin { takes: 2s, stops_in: each(0ms, 50ms) },
       Proxy = State.new(Limits(work: 2)) {
-  replies = timed_replies(List.filled_by(1000, n => ("/{n}", n, 1000)))
+  replies = timed_replies(List.filled_by(1000, n => Client("/{n}", n, 1000)))
   expect Traffic.most_open == 2
   for n, reply in replies { expect reply == (:timed_out, n + 1000) }
 }
@@ -354,24 +355,20 @@ test "the work limit holds while a thousand clients time out in turn"
 // Everything in the next test happens on a beat, so that events often tie.
 const beat = 50
 
+type Beats = Int where 0 <= it <= 5
+type PageNumber = Int where 0 <= it <= 5
+type WorkLimit = Int where 1 <= it <= 3
+type QueueLimit = Int where 0 <= it <= 5
+
 // A shopper comes a beat or more after the one before, and waits for a beat or more.
-data Shopper { page: Beats, gap: Beats, patience: Beats, cancels: Bool, purges: Bool }
+data Shopper { page: PageNumber, gap: Beats, patience: Beats, cancels: Bool, purges: Bool }
 
 data Stay { path: Text, came: Int, left: Int }
-
-type Places = Int where 1 <= it <= 3
 
 fn shop(shopper: Shopper, came: Int) -> Stay {
   path = "/{shopper.page}"
   patience = (2 * shopper.patience + 1) * beat
-  _ = tasks.sleep(came * 1ms)
-  if shopper.purges { purge(path) }
-  reply = if shopper.cancels {
-    tasks.cancel_when(() => get(path, forever), () => { _ = tasks.sleep(patience * 1ms) })
-  } else {
-    get(path, patience * 1ms)
-  }
-
+  reply = Client(path, came, patience, purges: shopper.purges, cancels: shopper.cancels).visit()
   left = Traffic.now()
   match reply {
     :ok(page) => expect page.value == path and left <= came + patience
@@ -387,8 +384,8 @@ fn Span.covers(self, time: Int) -> Bool { @ended is some(ended) and @began <= ti
 
 test "the origin has no more fetches than the work limit, and none waits while it has fewer" (
   shoppers: [Shopper; 8],
-  work: Places,
-  queue: Beats?,
+  work: WorkLimit,
+  queue: QueueLimit?,
   takes: Beats,
   stops_in: Beats,
 ) {
@@ -439,29 +436,27 @@ test "whatever fails, the origin has no more fetches than the work limit, and no
 
   // These only have time if they're fetched together.
   replies = serve(() => tasks.map(["/x", "/y"], path => get(path, 1500ms)))
-  expect replies == [:ok(Frozen.of("/x")), :ok(Frozen.of("/y"))]
+  expect replies == [served("/x"), served("/y")]
 }
 
 test "a fetch that's purged while it waits for room is neither joined nor cached"
     with Origin = lagging, Proxy = State.new(Limits(work: 1)) {
-  sim.set_max_delay(0ms)
-  clients = [("/a", 0, 100), ("/b", 10, 5000), ("/b", 120, 5000), ("/b", 1200, 5000)]
-  replies = serve(() => tasks.map(clients, ((path, asks_at, patience)) => {
-    _ = tasks.sleep(asks_at * 1ms)
-    if asks_at == 120 { purge(path) }
-    (get(path, patience * 1ms), Traffic.now())
-  }))
+  replies = timed_replies([
+    Client("/a", 0, 100),
+    Client("/b", 10, 5000),
+    Client("/b", 120, 5000, purges: true),
+    Client("/b", 1200, 5000),
+  ])
 
-  page: Reply = :ok(Frozen.of("/b"))
-  expect replies == [(:timed_out, 100), (page, 1150), (page, 2150), (page, 2150)]
-  expect Traffic.spans.map(span => "{span.path} at {span.began}")
-    == ["/a at 0", "/b at 150", "/b at 1150"]
+  expect replies
+    == [(:timed_out, 100), (served("/b"), 1150), (served("/b"), 2150), (served("/b"), 2150)]
+  expect fetch_starts() == ["/a at 0", "/b at 150", "/b at 1150"]
 }
 
 test "a client with no patience costs no fetch, but is served from the cache"
     with Origin = lagging {
-  expect timed_replies([("/a", 0, 0), ("/a", 10, 5000), ("/a", 2000, 0)])
-    == [(:timed_out, 0), (:ok(Frozen.of("/a")), 1010), (:ok(Frozen.of("/a")), 2000)]
+  expect timed_replies([Client("/a", 0, 0), Client("/a", 10, 5000), Client("/a", 2000, 0)])
+    == [(:timed_out, 0), (served("/a"), 1010), (served("/a"), 2000)]
   expect Traffic.spans == [Span { path: "/a", began: 10, ended: 1010 }]
 }
 
