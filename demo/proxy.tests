@@ -54,6 +54,11 @@ fn expect_nothing_left_over() {
   expect Proxy.at_origin.is_empty()
 }
 
+// No limits, a queue that's never full, and one that soon is.
+fn each_limits() -> Limits? { each(none, Limits(work: 1), Limits(work: 1, queue: 0)) }
+
+// ---- Sharing a fetch, and leaving it ----
+
 test "a stampede makes one fetch, which outlasts the clients that give up" {
   replies =
     timed_replies(List.filled_by(200, n => Client("/a", 0, if n % 2 == 0 { 10 } else { 5000 })))
@@ -81,6 +86,20 @@ test "a fetch is stopped as soon as its last client leaves, and no other fetch i
   expect replies[2] == (served("/b"), 1000)
 }
 
+test "a client whose task is canceled stops waiting" {
+  reply = serve(() => tasks.cancel_when(() => get("/a", 5s), () => { _ = tasks.sleep(10ms) }))
+  expect reply == :canceled and Proxy.flights.work_count() == 0
+}
+
+test "a client with no patience costs no fetch, but is served from the cache"
+    with Origin = lagging {
+  expect timed_replies([Client("/a", 0, 0), Client("/a", 10, 5000), Client("/a", 2000, 0)])
+    == [(:timed_out, 0), (served("/a"), 1010), (served("/a"), 2000)]
+  expect Traffic.spans == [Span { path: "/a", began: 10, ended: 1010 }]
+}
+
+// ---- The cache, and purging it ----
+
 test "a page is served from the cache until it's purged, and other pages stay there" {
   serve(() => {
     for path in ["/a", "/b"] { expect get(path, 5s) == served(path) }
@@ -91,19 +110,6 @@ test "a page is served from the cache until it's purged, and other pages stay th
     expect get("/a", 5s) == served("new")
     expect get("/a", 5s) == served("new")
   })
-}
-
-test "an origin that doesn't answer fails its clients, and is asked again by the next" {
-  serve(() => {
-    Origin.fetch.answer_next(each(:timed_out, :malformed))
-    expect get("/a", 1m) == failed(:no_answer)
-    expect get("/a", 1m) == served("/a")
-  })
-}
-
-test "a client whose task is canceled stops waiting" {
-  reply = serve(() => tasks.cancel_when(() => get("/a", 5s), () => { _ = tasks.sleep(10ms) }))
-  expect reply == :canceled and Proxy.flights.work_count() == 0
 }
 
 test "neither a failure nor a page that was purged on its way is cached" {
@@ -121,22 +127,6 @@ test "neither a failure nor a page that was purged on its way is cached" {
     expect Proxy.cache.is_empty()
     expect get("/a", 5s) == served("/a") and Proxy.cache.has("/a")
   })
-}
-
-// No limits, a queue that's never full, and one that soon is.
-fn each_limits() -> Limits? { each(none, Limits(work: 1), Limits(work: 1, queue: 0)) }
-
-test "whatever fails, each client gets one reply about its own page, and nothing is left over"
-    with Proxy = State.new(each_limits()) {
-  simulate(() => serve(() => tasks.each_index(6, _ => {
-    path = sim.one_of(["/a", "/b"])
-    _ = tasks.sleep(Sim.below(4) * 500ms)
-    if Sim.below(3) == 0 { purge(path) }
-    reply = get(path, Sim.below(4) * 500ms)
-    if reply is :ok(page) { expect page.value == path }
-  })))
-
-  expect_nothing_left_over()
 }
 
 fn revise_news() {
@@ -181,14 +171,27 @@ test "whatever fails, nobody gets a page that was purged before they asked"
   })))
 }
 
-// A client that's stopped after a while, as a server's request is by a panic or a limit.
-fn get_until_stopped(path: Str, lifetime: Duration) {
-  _ = tasks.isolated(
-    () => tasks.all(
-      () => get(path, forever),
-      () => if tasks.sleep(lifetime) is :woke { panic("the client has a bug") },
-    )
-  ) catch tasks.StopReport(_) {}
+// ---- Failures, and tasks that are stopped ----
+
+test "an origin that doesn't answer fails its clients, and is asked again by the next" {
+  serve(() => {
+    Origin.fetch.answer_next(each(:timed_out, :malformed))
+    expect get("/a", 1m) == failed(:no_answer)
+    expect get("/a", 1m) == served("/a")
+  })
+}
+
+test "whatever fails, each client gets one reply about its own page, and nothing is left over"
+    with Proxy = State.new(each_limits()) {
+  simulate(() => serve(() => tasks.each_index(6, _ => {
+    path = sim.one_of(["/a", "/b"])
+    _ = tasks.sleep(Sim.below(4) * 500ms)
+    if Sim.below(3) == 0 { purge(path) }
+    reply = get(path, Sim.below(4) * 500ms)
+    if reply is :ok(page) { expect page.value == path }
+  })))
+
+  expect_nothing_left_over()
 }
 
 test "a fetch that panics fails its clients, and the next client asks again"
@@ -198,6 +201,16 @@ test "a fetch that panics fails its clients, and the next client asks again"
   // Each client comes before the last one's patience has run out.
   expect timed_replies(List.filled_by(3, n => Client("/a", n * 50_000, 60_000)))
     == [(failed(:no_answer), 500), (served("/a"), 51_000), (served("/a"), 100_000)]
+}
+
+// A client that's stopped after a while, as a server's request is by a panic or a limit.
+fn get_until_stopped(path: Str, lifetime: Duration) {
+  _ = tasks.isolated(
+    () => tasks.all(
+      () => get(path, forever),
+      () => if tasks.sleep(lifetime) is :woke { panic("the client has a bug") },
+    )
+  ) catch tasks.StopReport(_) {}
 }
 
 test "a client that's stopped gives up its fetch, and leaves no reply behind" {
@@ -240,39 +253,7 @@ test "whichever tasks are stopped, the other clients are answered, and nothing i
   }
 }
 
-test "a fetch isn't woken when other fetches are abandoned" {
-  _ = timed_replies(List.filled_by(100, n => Client("/{n}", 0, n + 1)))
-
-  // Each one looks when it begins, and again when it's abandoned.
-  expect Proxy.is_abandoned.calls.size <= 200
-}
-
-type Departure = is_answered | times_out | is_canceled
-
-data Habits { clients_per_page: Int where 1 <= it <= 5, departures: [Departure; 3], purges: Bool }
-
-fn waits_so_far() -> Int { runtime.read(:turns) else panic("the runtime counts waits") }
-
-// Returns how many times any task waited, while this many clients came and went.
-fn waits_for(clients: Int, habits: Habits) -> Int {
-  before = waits_so_far()
-  _ = timed_replies(List.filled_by(clients, n => {
-    departure = habits.departures[n % 3]
-    Client(
-      "/{clients}/{n / habits.clients_per_page}",
-      asks_at: n,
-      patience: if departure is :is_answered { 5000 } else { 500 },
-      purges: habits.purges,
-      cancels: departure is :is_canceled,
-    )
-  }))
-
-  waits_so_far() - before
-}
-
-test "however clients share pages and leave, wakes grow no faster than clients" (habits: Habits) {
-  expect waits_for(240, habits) <= 4 * waits_for(60, habits)
-}
+// ---- The work limit and the queue ----
 
 test "a cold cache fetches a few pages at a time, and tells the overflow at once"
     with Proxy = State.new(Limits(work: 2, queue: 3)) {
@@ -290,12 +271,49 @@ test "a client that gives up passes its place on, and one that gives up in the q
   expect fetch_starts() == ["/a at 0", "/c at 300"] and Traffic.now() == 1300
 }
 
+test "a fetch that panics makes room at once"
+    with Origin = EchoOrigin { panics_on: :page("/a") }, Proxy = State.new(Limits(work: 1)) {
+  sim.allow_panics(1)
+  expect timed_replies([Client("/a", 0, 5000), Client("/b", 10, 5000)])
+    == [(failed(:no_answer), 100), (served("/b"), 1100)]
+  expect Traffic.spans
+    == [Span { path: "/a", began: 0, ended: 100 }, Span { path: "/b", began: 100, ended: 1100 }]
+}
+
+test "nothing is fetched for a client who is out of time, but hasn't woken yet" {
+  _ = Proxy.look_up("/a", Notify.new(), Clock.monotonic() + 100ms)
+  _ = tasks.sleep(100ms)
+  expect Proxy.take_job() is none
+}
+
+// ---- Waiting for an abandoned fetch to end ----
+
 test "an abandoned fetch counts against the work limit until it has ended"
     with Origin = lagging, Proxy = State.new(Limits(work: 1)) {
   expect timed_replies([Client("/a", 0, 100), Client("/b", 10, 5000)])
     == [(:timed_out, 100), (served("/b"), 1150)]
   expect Traffic.spans
     == [Span { path: "/a", began: 0, ended: 150 }, Span { path: "/b", began: 150, ended: 1150 }]
+}
+
+// This does without `serve`. In a test, its pool looks for a job again when a worker ends, and so
+// hides a missing wake that would leave /b waiting on the real clock.
+test "the end of an abandoned fetch wakes whoever waits for a job"
+    with Proxy = State.new(Limits(work: 1)) {
+  sim.set_max_delay(0ms)
+  _ = Proxy.look_up("/a", Notify.new(), Clock.monotonic() + 100ms)
+  first = Proxy.take_job() else panic("there's room for one")
+  _ = tasks.sleep(100ms)
+  _ = Proxy.look_up("/b", Notify.new(), Clock.monotonic() + 5s)
+  (next, _) = tasks.all(
+    () => next_job(),
+    () => {
+      _ = tasks.sleep(50ms)
+      Proxy.complete(first.work, :failed(:no_answer))
+    },
+  )
+
+  expect next is :ok(job) and job.work.key == "/b" and Traffic.now() == 150
 }
 
 test "a fetch never reaches the origin if its clients have left by the time that there's room"
@@ -306,12 +324,6 @@ test "a fetch never reaches the origin if its clients have left by the time that
     == [(:timed_out, 100), (:timed_out, 10 + patience), (served("/c"), 1150)]
   expect Traffic.spans
     == [Span { path: "/a", began: 0, ended: 150 }, Span { path: "/c", began: 150, ended: 1150 }]
-}
-
-test "nothing is fetched for a client who is out of time, but hasn't woken yet" {
-  _ = Proxy.look_up("/a", Notify.new(), Clock.monotonic() + 100ms)
-  _ = tasks.sleep(100ms)
-  expect Proxy.take_job() is none
 }
 
 test "fetches that wait for room begin in the order that their work was started"
@@ -335,13 +347,18 @@ test "a fetch that's still stopping gets nobody refused"
     == [(:timed_out, 100), (served("/b"), 1150), (:overloaded, 120)]
 }
 
-test "a fetch that panics makes room at once"
-    with Origin = EchoOrigin { panics_on: :page("/a") }, Proxy = State.new(Limits(work: 1)) {
-  sim.allow_panics(1)
-  expect timed_replies([Client("/a", 0, 5000), Client("/b", 10, 5000)])
-    == [(failed(:no_answer), 100), (served("/b"), 1100)]
-  expect Traffic.spans
-    == [Span { path: "/a", began: 0, ended: 100 }, Span { path: "/b", began: 100, ended: 1100 }]
+test "a fetch that's purged while it waits for room is neither joined nor cached"
+    with Origin = lagging, Proxy = State.new(Limits(work: 1)) {
+  replies = timed_replies([
+    Client("/a", 0, 100),
+    Client("/b", 10, 5000),
+    Client("/b", 120, 5000, purges: true),
+    Client("/b", 1200, 5000),
+  ])
+
+  expect replies
+    == [(:timed_out, 100), (served("/b"), 1150), (served("/b"), 2150), (served("/b"), 2150)]
+  expect fetch_starts() == ["/a at 0", "/b at 150", "/b at 1150"]
 }
 
 test "the work limit holds while a thousand clients time out in turn"
@@ -439,43 +456,38 @@ test "whatever fails, the origin has no more fetches than the work limit, and no
   expect replies == [served("/x"), served("/y")]
 }
 
-test "a fetch that's purged while it waits for room is neither joined nor cached"
-    with Origin = lagging, Proxy = State.new(Limits(work: 1)) {
-  replies = timed_replies([
-    Client("/a", 0, 100),
-    Client("/b", 10, 5000),
-    Client("/b", 120, 5000, purges: true),
-    Client("/b", 1200, 5000),
-  ])
+// ---- The cost of wakes ----
 
-  expect replies
-    == [(:timed_out, 100), (served("/b"), 1150), (served("/b"), 2150), (served("/b"), 2150)]
-  expect fetch_starts() == ["/a at 0", "/b at 150", "/b at 1150"]
+test "a fetch isn't woken when other fetches are abandoned" {
+  _ = timed_replies(List.filled_by(100, n => Client("/{n}", 0, n + 1)))
+
+  // Each one looks when it begins, and again when it's abandoned.
+  expect Proxy.is_abandoned.calls.size <= 200
 }
 
-test "a client with no patience costs no fetch, but is served from the cache"
-    with Origin = lagging {
-  expect timed_replies([Client("/a", 0, 0), Client("/a", 10, 5000), Client("/a", 2000, 0)])
-    == [(:timed_out, 0), (served("/a"), 1010), (served("/a"), 2000)]
-  expect Traffic.spans == [Span { path: "/a", began: 10, ended: 1010 }]
+type Departure = is_answered | times_out | is_canceled
+
+data Habits { clients_per_page: Int where 1 <= it <= 5, departures: [Departure; 3], purges: Bool }
+
+fn waits_so_far() -> Int { runtime.read(:turns) else panic("the runtime counts waits") }
+
+// Returns how many times any task waited, while this many clients came and went.
+fn waits_for(clients: Int, habits: Habits) -> Int {
+  before = waits_so_far()
+  _ = timed_replies(List.filled_by(clients, n => {
+    departure = habits.departures[n % 3]
+    Client(
+      "/{clients}/{n / habits.clients_per_page}",
+      asks_at: n,
+      patience: if departure is :is_answered { 5000 } else { 500 },
+      purges: habits.purges,
+      cancels: departure is :is_canceled,
+    )
+  }))
+
+  waits_so_far() - before
 }
 
-// This does without `serve`. In a test, its pool looks for a job again when a worker ends, and so
-// hides a missing wake that would leave /b waiting on the real clock.
-test "the end of an abandoned fetch wakes whoever waits for a job"
-    with Proxy = State.new(Limits(work: 1)) {
-  sim.set_max_delay(0ms)
-  _ = Proxy.look_up("/a", Notify.new(), Clock.monotonic() + 100ms)
-  first = Proxy.take_job() else panic("there's room for one")
-  _ = tasks.sleep(100ms)
-  _ = Proxy.look_up("/b", Notify.new(), Clock.monotonic() + 5s)
-  (next, _) = tasks.all(
-    () => next_job(),
-    () => {
-      _ = tasks.sleep(50ms)
-      Proxy.complete(first.work, :failed(:no_answer))
-    },
-  )
-
-  expect next is :ok(job) and job.work.key == "/b" and Traffic.now() == 150
+test "however clients share pages and leave, wakes grow no faster than clients" (habits: Habits) {
+  expect waits_for(240, habits) <= 4 * waits_for(60, habits)
 }
