@@ -122,6 +122,8 @@ pub fn Coordinator.new(limits: Limits? = none, pause: Pause? = none) -> Coordina
   Coordinator { roster: Roster.new(), limits, pauses: Pauses.new(pause?.length) }
 }
 
+// ---- Reporting what happened ----
+
 // Adds a waiter to the key's work, which is started or queued if need be. With no deadline, it
 // waits as long as the work takes. If its deadline has been reached already, it times out and adds
 // no work. Otherwise, if its key is paused, it gets that failure at once and adds none either. The
@@ -418,134 +420,7 @@ pub fn Coordinator.tick(edit self, now: MonotonicTime) -> Actions<K, W, R, F> {
   actions
 }
 
-// Every report begins with this.
-fn Coordinator.time_out(edit self, now: MonotonicTime) -> Actions<K, W, R, F> {
-  claim terminates
-  claim only_time_passed(old self, self, result, now)
-  claim @roster.has_started_nothing_since(old @roster)
-  claim if not (old self).has_overdue(now) { identical(@roster, old @roster) }
-  claim every attempt: Attempt {
-    (@key_of(attempt) is not none) == (old self).is_wanted(attempt, now)
-  } by {
-    roster.work_is_wanted(@roster, attempt)
-  }
-
-  var actions = Actions<K, W, R, F> {}
-  while @roster.first_timer() is some((deadline, ticket)) and deadline <= now {
-    decreases @waiter_count()
-    invariant only_departures(old @roster, @roster, actions)
-    invariant @roster.has_started_nothing_since(old @roster)
-    invariant if not (old self).has_overdue(now) { identical(@roster, old @roster) }
-    invariant every work in actions.abandon { not (old self).is_wanted(work.attempt, now) }
-    invariant abandons_what_ended(old @roster, @roster, actions.abandon)
-    invariant every delivery in actions.deliver { delivery.outcome is :timed_out }
-    invariant every other: Ticket {
-      if (old self).is_waiting(other) and not (old self).is_overdue(other, now) {
-        @is_waiting(other)
-      }
-    }
-
-    invariant (old self).is_in_order(actions.deliver, now)
-    invariant (old self).abandons_in_order(actions.abandon, now)
-    invariant every gone: Ticket {
-      every other: Ticket {
-        if (old self).is_waiting(gone) and not @is_waiting(gone) and @is_waiting(other) {
-          (old self).is_ahead(gone, other, now)
-        }
-      }
-    }
-
-    // The first timer's waiter is ahead of all the others who remain.
-    prove every other: Ticket {
-      if other != ticket and @is_waiting(other) { (old self).is_ahead(ticket, other, now) }
-    }
-
-    // And it's behind all the waiters of the work that has been abandoned so far.
-    prove every work in actions.abandon { (old self).are_all_ahead(work.attempt, ticket, now) }
-
-    @give_up(ticket, :timed_out, edit actions)
-  }
-
-  @pauses.end_due(now)
-  actions
-}
-
-// Every report ends with this, so that its own event has a say in what starts.
-fn Coordinator.fill_places(edit self) -> List<Work<K>> {
-  claim @roster.has_same_waits_as(old @roster)
-  claim fills_places(old self, self, result)
-  claim @work_count() == (old self).work_count() + result.size
-  claim @queued_count() == (old self).queued_count() - result.size
-
-  var started = List<Work<K>>()
-  while @roster.queued_count > 0 and @has_free_place() {
-    decreases @roster.queued_count
-    invariant @roster.has_same_waits_as(old @roster)
-    invariant @roster.work_count() == (old @roster).work_count() + started.size
-    invariant @roster.queued_count == (old @roster).queued_count - started.size
-    invariant if @limits is some(limits) { @roster.work_count() <= limits.work }
-    invariant every attempt: Attempt {
-      attempt_count(started, attempt) + one_if(@roster.is_queued(attempt))
-        == one_if((old self).is_queued(attempt))
-    }
-
-    invariant every work in started {
-      (old self).is_queued(work.attempt)
-        and not @roster.is_queued(work.attempt)
-        and @roster.open_work(work.key) == work.attempt
-    }
-
-    invariant starts_in_order(@roster, started)
-
-    work = @roster.start_next()
-
-    // It was still queued when each of the others started.
-    prove every earlier in started { @roster.outranks(earlier.attempt, work.attempt) }
-
-    started.push(work)
-  }
-
-  prove every work in started {
-    any ticket: Ticket { @wait_of(ticket)?.attempt == work.attempt }
-  } by {
-    roster.work_is_wanted(@roster, work.attempt)
-  }
-
-  started
-}
-
-// Returns the outcome for a request that mustn't wait at all.
-fn Coordinator.immediate_outcome(
-  self,
-  key: K,
-  deadline: MonotonicTime?,
-  now: MonotonicTime,
-) -> Outcome<R, F>? {
-  if deadline is some(time) and time <= now { return :timed_out }
-  if @pauses.failure_of(key) is some(failure) { return :failed(failure) }
-  if @is_full() and @roster.open_work(key) is none { :overloaded } else { none }
-}
-
-// Invalidated work pauses nothing, since later requests mustn't get its answer. Nor does work that
-// has ended, which includes any whose last waiter has just timed out.
-fn Coordinator.key_to_pause(self, attempt: Attempt, outcome: Outcome<R, F>) -> K? {
-  if @pauses.length is none or outcome is not :failed(_) { return none }
-  @roster.open_key(attempt)
-}
-
-// Places that this call's timeouts have freed aren't filled yet, so they count as room too.
-fn Coordinator.is_full(self) -> Bool {
-  limits = @limits else return false
-  queue_limit = limits.queue else return false
-
-  // The sum of the limits could overflow.
-  @roster.work_count() + @roster.queued_count - limits.work >= queue_limit
-}
-
-fn Coordinator.has_free_place(self) -> Bool {
-  limits = @limits else return true
-  @roster.work_count() < limits.work
-}
+// ---- Asking what's outstanding ----
 
 // Says when to call `tick`, if nothing else happens first. Any call may change it.
 pub fn Coordinator.next_deadline(self) -> MonotonicTime? {
@@ -609,6 +484,60 @@ pub fn Coordinator.queued_count(self) -> Size {
   @roster.queued_count
 }
 
+// ---- Private helpers ----
+
+// Every report begins with this.
+fn Coordinator.time_out(edit self, now: MonotonicTime) -> Actions<K, W, R, F> {
+  claim terminates
+  claim only_time_passed(old self, self, result, now)
+  claim @roster.has_started_nothing_since(old @roster)
+  claim if not (old self).has_overdue(now) { identical(@roster, old @roster) }
+  claim every attempt: Attempt {
+    (@key_of(attempt) is not none) == (old self).is_wanted(attempt, now)
+  } by {
+    roster.work_is_wanted(@roster, attempt)
+  }
+
+  var actions = Actions<K, W, R, F> {}
+  while @roster.first_timer() is some((deadline, ticket)) and deadline <= now {
+    decreases @waiter_count()
+    invariant only_departures(old @roster, @roster, actions)
+    invariant @roster.has_started_nothing_since(old @roster)
+    invariant if not (old self).has_overdue(now) { identical(@roster, old @roster) }
+    invariant every work in actions.abandon { not (old self).is_wanted(work.attempt, now) }
+    invariant abandons_what_ended(old @roster, @roster, actions.abandon)
+    invariant every delivery in actions.deliver { delivery.outcome is :timed_out }
+    invariant every other: Ticket {
+      if (old self).is_waiting(other) and not (old self).is_overdue(other, now) {
+        @is_waiting(other)
+      }
+    }
+
+    invariant (old self).is_in_order(actions.deliver, now)
+    invariant (old self).abandons_in_order(actions.abandon, now)
+    invariant every gone: Ticket {
+      every other: Ticket {
+        if (old self).is_waiting(gone) and not @is_waiting(gone) and @is_waiting(other) {
+          (old self).is_ahead(gone, other, now)
+        }
+      }
+    }
+
+    // The first timer's waiter is ahead of all the others who remain.
+    prove every other: Ticket {
+      if other != ticket and @is_waiting(other) { (old self).is_ahead(ticket, other, now) }
+    }
+
+    // And it's behind all the waiters of the work that has been abandoned so far.
+    prove every work in actions.abandon { (old self).are_all_ahead(work.attempt, ticket, now) }
+
+    @give_up(ticket, :timed_out, edit actions)
+  }
+
+  @pauses.end_due(now)
+  actions
+}
+
 // Ends a wait before its work has finished. If nobody else wants the work, it's abandoned, or just
 // dropped if it hadn't started.
 fn Coordinator.give_up(
@@ -622,6 +551,83 @@ fn Coordinator.give_up(
   (waiter, unwanted) = @roster.leave(ticket)
   actions.deliver.push(Delivery { ticket, waiter, outcome })
   if unwanted is some(work) { actions.abandon.push(work) }
+}
+
+// Every report ends with this, so that its own event has a say in what starts.
+fn Coordinator.fill_places(edit self) -> List<Work<K>> {
+  claim @roster.has_same_waits_as(old @roster)
+  claim fills_places(old self, self, result)
+  claim @work_count() == (old self).work_count() + result.size
+  claim @queued_count() == (old self).queued_count() - result.size
+
+  var started = List<Work<K>>()
+  while @roster.queued_count > 0 and @has_free_place() {
+    decreases @roster.queued_count
+    invariant @roster.has_same_waits_as(old @roster)
+    invariant @roster.work_count() == (old @roster).work_count() + started.size
+    invariant @roster.queued_count == (old @roster).queued_count - started.size
+    invariant if @limits is some(limits) { @roster.work_count() <= limits.work }
+    invariant every attempt: Attempt {
+      attempt_count(started, attempt) + one_if(@roster.is_queued(attempt))
+        == one_if((old self).is_queued(attempt))
+    }
+
+    invariant every work in started {
+      (old self).is_queued(work.attempt)
+        and not @roster.is_queued(work.attempt)
+        and @roster.open_work(work.key) == work.attempt
+    }
+
+    invariant starts_in_order(@roster, started)
+
+    work = @roster.start_next()
+
+    // It was still queued when each of the others started.
+    prove every earlier in started { @roster.outranks(earlier.attempt, work.attempt) }
+
+    started.push(work)
+  }
+
+  prove every work in started {
+    any ticket: Ticket { @wait_of(ticket)?.attempt == work.attempt }
+  } by {
+    roster.work_is_wanted(@roster, work.attempt)
+  }
+
+  started
+}
+
+fn Coordinator.has_free_place(self) -> Bool {
+  limits = @limits else return true
+  @roster.work_count() < limits.work
+}
+
+// Returns the outcome for a request that mustn't wait at all.
+fn Coordinator.immediate_outcome(
+  self,
+  key: K,
+  deadline: MonotonicTime?,
+  now: MonotonicTime,
+) -> Outcome<R, F>? {
+  if deadline is some(time) and time <= now { return :timed_out }
+  if @pauses.failure_of(key) is some(failure) { return :failed(failure) }
+  if @is_full() and @roster.open_work(key) is none { :overloaded } else { none }
+}
+
+// Places that this call's timeouts have freed aren't filled yet, so they count as room too.
+fn Coordinator.is_full(self) -> Bool {
+  limits = @limits else return false
+  queue_limit = limits.queue else return false
+
+  // The sum of the limits could overflow.
+  @roster.work_count() + @roster.queued_count - limits.work >= queue_limit
+}
+
+// Invalidated work pauses nothing, since later requests mustn't get its answer. Nor does work that
+// has ended, which includes any whose last waiter has just timed out.
+fn Coordinator.key_to_pause(self, attempt: Attempt, outcome: Outcome<R, F>) -> K? {
+  if @pauses.length is none or outcome is not :failed(_) { return none }
+  @roster.open_key(attempt)
 }
 
 fn shared_outcome<R: Owned, F: Owned>(take completion: Completion<R, F>) -> Outcome<R, F> {
