@@ -307,15 +307,12 @@ fn Flight.remove(edit self, ticket: Ticket) {
 
 // Closes the key's work to new requests, if it has started. Queued work has read nothing stale.
 pub fn Roster.invalidate(edit self, key: K) {
+  spec was_open = (old self).open_work(key)
+  spec was_queued = was_open is some(attempt) and (old self).is_queued(attempt)
+
+  claim @open_work(key) == if was_queued { was_open } else { none }
   claim every other: K {
-    @open_work(other)
-      == if other == key
-          and (old self).open_work(key) is some(attempt)
-          and not (old self).is_queued(attempt) {
-            none
-          } else {
-            (old self).open_work(other)
-          }
+    other == key or @open_work(other) == (old self).open_work(other)
   }
 
   if @open.get(key) is some(attempt) and not @is_queued(attempt) { @open.swap_remove(key) }

@@ -148,6 +148,35 @@ spec fn is_placed_rightly<K: Key + Copy + Owned, W: Owned, R: Owned, F: Owned>(
     }
 }
 
+// A request takes the next ticket, and the next attempt too if it waits for new work.
+spec fn takes_next_numbers<K: Key + Copy + Owned, W: Owned, R: Owned, F: Owned>(
+  before: Coordinator<K, W, R, F>,
+  after: Coordinator<K, W, R, F>,
+  key: K,
+  ticket: Ticket,
+  now: MonotonicTime,
+) -> Bool {
+  ticket == before.roster.next_ticket
+    and Int(after.roster.next_ticket) == Int(ticket) + 1
+    and Int(after.roster.next_attempt)
+      == Int(before.roster.next_attempt)
+        + one_if(after.is_waiting(ticket) and before.joinable(key, now) is none)
+}
+
+// Each ticket that was waiting or has just been issued either gets exactly one outcome, or is still
+// waiting. No other does either.
+spec fn accounts_for_tickets<K: Key + Copy + Owned, W: Owned, R: Owned, F: Owned>(
+  before: Coordinator<K, W, R, F>,
+  after: Coordinator<K, W, R, F>,
+  deliveries: [Delivery<W, R, F>],
+  issued: Ticket,
+) -> Bool {
+  every ticket: Ticket {
+    outcome_count(deliveries, ticket) + one_if(after.is_waiting(ticket))
+      == one_if(before.is_waiting(ticket) or ticket == issued)
+  }
+}
+
 // The outcome for a request that doesn't wait. Its deadline comes first, and then its key's pause.
 spec fn Coordinator.is_right_at_once(
   self,
@@ -205,6 +234,38 @@ spec fn passes_on<R: Owned, F: Owned>(
   match completion {
     :ok(value) => outcome is :ok(given) and identical(given.value, value)
     :failed(failure) => outcome is :failed(given) and identical(given.value, failure)
+  }
+}
+
+// A completion leaves just the waits that have time left, and that weren't for the started work
+// that it ends.
+spec fn ends_completed_waits<K: Key + Copy + Owned, W: Owned, R: Owned, F: Owned>(
+  before: Coordinator<K, W, R, F>,
+  after: Coordinator<K, W, R, F>,
+  attempt: Attempt,
+  now: MonotonicTime,
+) -> Bool {
+  every ticket: Ticket {
+    after.is_waiting(ticket)
+      == (before.wait_of(ticket) is some(wait)
+        and not (wait.attempt == attempt and before.is_running(attempt))
+        and not has_passed(wait.deadline, now))
+  }
+}
+
+// The waits that were overdue have ended, and the rest are as they were.
+spec fn keeps_timely_waits<K: Key + Copy + Owned, W: Owned, R: Owned, F: Owned>(
+  before: Coordinator<K, W, R, F>,
+  after: Coordinator<K, W, R, F>,
+  now: MonotonicTime,
+) -> Bool {
+  every ticket: Ticket {
+    if before.is_waiting(ticket) {
+      identical(
+        after.wait_of(ticket),
+        if before.is_overdue(ticket, now) { none } else { before.wait_of(ticket) },
+      )
+    }
   }
 }
 
@@ -276,6 +337,20 @@ spec fn Coordinator.are_all_ahead(
 
 // ---- Abandoning work ----
 
+// Earlier work is as it was if it has a waiter with time left, and is otherwise gone.
+spec fn keeps_wanted_work<K: Key + Copy + Owned, W: Owned, R: Owned, F: Owned>(
+  before: Coordinator<K, W, R, F>,
+  after: Coordinator<K, W, R, F>,
+  now: MonotonicTime,
+) -> Bool {
+  every attempt: Attempt {
+    if before.has_created(attempt) {
+      after.key_of(attempt)
+        == if before.is_wanted(attempt, now) { before.key_of(attempt) } else { none }
+    }
+  }
+}
+
 // The list has just the work that was under way and is now gone, once each and with its own key.
 // Work that completes is gone too, so this isn't said of `complete`.
 spec fn abandons_what_ended<K: Key + Copy + Owned, W: Owned>(
@@ -287,6 +362,18 @@ spec fn abandons_what_ended<K: Key + Copy + Owned, W: Owned>(
     attempt_count(abandon, attempt)
       == one_if(before.is_running(attempt) and after.key_of(attempt) is none)
   }
+}
+
+// The list has just the work that's under way and has no waiter with time left, once each and with
+// its own key.
+spec fn Coordinator.abandons_unwanted(self, abandon: [Work<K>], now: MonotonicTime) -> Bool {
+  (every work in abandon {
+    @key_of(work.attempt) == work.key and not @is_wanted(work.attempt, now)
+  })
+    and every attempt: Attempt {
+      attempt_count(abandon, attempt)
+        == one_if(@is_running(attempt) and not @is_wanted(attempt, now))
+    }
 }
 
 // Abandoned work is listed in the order that it lost its last waiter.
@@ -368,6 +455,22 @@ spec fn starts_in_order<K: Key + Copy + Owned, W: Owned>(
         if after.is_queued(other) { after.outranks(work.attempt, other) }
       }
     }
+}
+
+// If this ticket waits for new work, that work is the only start. Otherwise nothing starts.
+spec fn starts_only_new_work<K: Key + Copy + Owned, W: Owned, R: Owned, F: Owned>(
+  before: Coordinator<K, W, R, F>,
+  after: Coordinator<K, W, R, F>,
+  key: K,
+  ticket: Ticket,
+  start: [Work<K>],
+  now: MonotonicTime,
+) -> Bool {
+  if after.is_waiting(ticket) and before.joinable(key, now) is none {
+    start.size == 1 and start[0].key == key and after.wait_of(ticket)?.attempt == start[0].attempt
+  } else {
+    start.is_empty()
+  }
 }
 
 // ---- Pauses ----

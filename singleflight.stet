@@ -123,6 +123,12 @@ pub fn Coordinator.new(limits: Limits? = none, pause: Pause? = none) -> Coordina
 }
 
 // ---- Reporting what happened ----
+//
+// The claims of `step`, in step.stet, state the rules for every call. Each method here claims its
+// own share of them, in terms that rules.stet defines. A claim that's marked as a hint adds no
+// rule, and may look redundant, but without the hints `step`'s proof is slow or isn't found.
+// `request`'s claims on open work and on deliveries stay written out for a like reason: as spec
+// functions, the first slowed users' releases, and the second wasn't proved.
 
 // Adds a waiter to the key's work, which is started or queued if need be. With no deadline, it
 // waits as long as the work takes. If its deadline has been reached already, it times out and adds
@@ -137,48 +143,26 @@ pub fn Coordinator.request(
   priority: Int = 0,
 ) -> (Ticket, Actions<K, W, R, F>) {
   spec before = old self
+  spec request = Request { key, waiter: old waiter, deadline, priority }
+  spec issued = result.0
+  spec actions_taken = result.1
 
-  claim result.0 == old @roster.next_ticket and Int(@roster.next_ticket) == Int(result.0) + 1
-  claim Int(@roster.next_attempt)
-    == Int(old @roster.next_attempt)
-      + one_if(@is_waiting(result.0) and before.joinable(key, now) is none)
-  claim is_placed_rightly(
-    before,
-    self,
-    Request { key, waiter: old waiter, deadline, priority },
-    result.0,
-    now,
-  )
-  claim fills_places(before, self, result.1.start)
-  claim only_pauses_ran_out(old @pauses, @pauses, now)
-  claim abandons_what_ended(old @roster, @roster, result.1.abandon)
-  claim if before.is_only_joining(key, now) { result.1.start.is_empty() }
-  claim if before.given_limits() is none {
-    if @is_waiting(result.0) and before.joinable(key, now) is none {
-      result.1.start.size == 1
-        and result.1.start[0].key == key
-        and @wait_of(result.0)?.attempt == result.1.start[0].attempt
-    } else {
-      result.1.start.is_empty()
-    }
+  // The request joins work, makes new work or is answered at once.
+  claim is_placed_rightly(before, self, request, issued, now)
+
+  // If it waits, its work is the key's open work. Any other open work stays open until it ends.
+  claim every other: K {
+    @open_work(other)
+      == if other == key and @is_waiting(issued) {
+        @wait_of(issued)?.attempt
+      } else {
+        before.open_work_left_in(self, other)
+      }
   }
 
-  claim every work in result.1.abandon { not before.is_wanted(work.attempt, now) }
-  claim every ticket: Ticket {
-    outcome_count(result.1.deliver, ticket) + one_if(@is_waiting(ticket))
-      == one_if(before.is_waiting(ticket) or ticket == result.0)
-  }
-
-  claim every ticket: Ticket {
-    if before.is_waiting(ticket) {
-      identical(
-        @wait_of(ticket),
-        if before.is_overdue(ticket, now) { none } else { before.wait_of(ticket) },
-      )
-    }
-  }
-
-  claim every delivery in result.1.deliver {
+  // Each ticket gets its one outcome or is still waiting, and only deadlines end earlier waits.
+  claim accounts_for_tickets(before, self, actions_taken.deliver, issued)
+  claim every delivery in actions_taken.deliver {
     if before.wait_of(delivery.ticket) is some(wait) {
       identical(delivery.waiter, wait.waiter)
         and has_passed(wait.deadline, now)
@@ -189,19 +173,21 @@ pub fn Coordinator.request(
     }
   }
 
-  claim every attempt: Attempt {
-    if before.has_created(attempt) {
-      @key_of(attempt) == if before.is_wanted(attempt, now) { before.key_of(attempt) } else { none }
-    }
-  }
+  // Earlier work goes on if anyone still wants it, and is otherwise abandoned or dropped.
+  claim keeps_wanted_work(before, self, now)
+  claim abandons_what_ended(old @roster, @roster, actions_taken.abandon)
+  claim every work in actions_taken.abandon { not before.is_wanted(work.attempt, now) }
 
-  claim every other: K {
-    @open_work(other)
-      == if other == key and @is_waiting(result.0) {
-        @wait_of(result.0)?.attempt
-      } else {
-        before.open_work_left_in(self, other)
-      }
+  // Free places are filled, but joining starts nothing. Pauses only run out.
+  claim fills_places(before, self, actions_taken.start)
+  claim if before.is_only_joining(key, now) { actions_taken.start.is_empty() }
+  claim only_pauses_ran_out(old @pauses, @pauses, now)
+
+  // These are hints for `step`'s proof.
+  claim takes_next_numbers(before, self, key, issued, now)
+  claim keeps_timely_waits(before, self, now)
+  claim if before.given_limits() is none {
+    starts_only_new_work(before, self, key, issued, actions_taken.start, now)
   }
 
   var actions = @time_out(now)
@@ -231,16 +217,11 @@ pub fn Coordinator.complete(
 ) -> Actions<K, W, R, F> {
   spec before = old self
 
+  // The waits that end are the overdue ones, which time out, and those for this work, which get its
+  // result or failure.
   claim only_departures(old @roster, @roster, result)
-  claim fills_places(before, self, result.start)
-  claim result.start.size <= before.queued_count()
-  claim every ticket: Ticket {
-    @is_waiting(ticket)
-      == (before.wait_of(ticket) is some(wait)
-        and not (wait.attempt == attempt and before.is_running(attempt))
-        and not has_passed(wait.deadline, now))
-  }
-
+  claim ends_completed_waits(before, self, attempt, now)
+  claim before.is_in_order(result.deliver, now)
   claim every delivery in result.deliver {
     if before.is_overdue(delivery.ticket, now) {
       delivery.outcome is :timed_out
@@ -249,26 +230,25 @@ pub fn Coordinator.complete(
     }
   }
 
-  claim before.is_in_order(result.deliver, now)
-  claim before.abandons_in_order(result.abandon, now)
+  // This work is over, unless it's queued. Other work goes on if anyone still wants it.
   claim before.is_queued(attempt) or @key_of(attempt) is none
-  claim completion_pauses_rightly(before, self, attempt, old completion, now)
-
   claim every other: Attempt {
     other == attempt or (@key_of(other) is not none) == before.is_wanted(other, now)
   }
 
-  claim every work in result.abandon {
-    before.key_of(work.attempt) == work.key and not before.is_wanted(work.attempt, now)
-  }
+  // Work is abandoned if all of its waiters are out of time, even if it's this work.
+  claim before.abandons_unwanted(result.abandon, now)
+  claim before.abandons_in_order(result.abandon, now)
 
-  claim every other: Attempt {
-    attempt_count(result.abandon, other)
-      == one_if(before.is_running(other) and not before.is_wanted(other, now))
-  }
+  // Free places are filled, and a failure may pause its key.
+  claim fills_places(before, self, result.start)
+  claim completion_pauses_rightly(before, self, attempt, old completion, now)
 
   // A repeated completion, or one from work that's abandoned or queued, does no more than a tick.
   claim if not before.is_running(attempt) { only_time_passed(before, self, result, now) }
+
+  // This is a hint for `step`'s proof.
+  claim result.start.size <= before.queued_count()
 
   if @roster.is_queued(attempt) { return @tick(now) }
 
@@ -332,12 +312,9 @@ pub fn Coordinator.complete(
 pub fn Coordinator.cancel(edit self, ticket: Ticket, now: MonotonicTime) -> Actions<K, W, R, F> {
   spec before = old self
 
+  // The waits that end are the overdue ones, which time out, and this one.
   claim only_departures(old @roster, @roster, result)
-  claim abandons_what_ended(old @roster, @roster, result.abandon)
-  claim fills_places(before, self, result.start)
-  claim result.start.size <= before.queued_count()
-  claim only_pauses_ran_out(old @pauses, @pauses, now)
-  claim every work in result.abandon { before.are_all_leaving(work.attempt, ticket, now) }
+  claim before.is_in_order(result.deliver, now)
   claim every other: Ticket {
     @is_waiting(other)
       == (other != ticket and before.is_waiting(other) and not before.is_overdue(other, now))
@@ -351,8 +328,17 @@ pub fn Coordinator.cancel(edit self, ticket: Ticket, now: MonotonicTime) -> Acti
     }
   }
 
-  claim before.is_in_order(result.deliver, now)
+  // Work is abandoned only if all of its waiters are leaving.
+  claim abandons_what_ended(old @roster, @roster, result.abandon)
+  claim every work in result.abandon { before.are_all_leaving(work.attempt, ticket, now) }
   claim before.abandons_in_order(result.abandon, now)
+
+  // Free places are filled, and pauses only run out.
+  claim fills_places(before, self, result.start)
+  claim only_pauses_ran_out(old @pauses, @pauses, now)
+
+  // This is a hint for `step`'s proof.
+  claim result.start.size <= before.queued_count()
 
   var actions = @time_out(now)
   if @roster.is_waiting(ticket) {
@@ -382,9 +368,7 @@ pub fn Coordinator.cancel(edit self, ticket: Ticket, now: MonotonicTime) -> Acti
 pub fn Coordinator.invalidate(edit self, key: K, now: MonotonicTime) -> Actions<K, W, R, F> {
   spec before = old self
 
-  claim fills_places(before, self, result.start)
-  claim abandons_what_ended(old @roster, @roster, result.abandon)
-  claim result.start.size <= before.queued_count()
+  // The key's pause ends, and its work is closed to requests if it has started.
   claim invalidation_ends_pause(old @pauses, @pauses, key, now)
   claim every other: K {
     @open_work(other)
@@ -394,6 +378,13 @@ pub fn Coordinator.invalidate(edit self, key: K, now: MonotonicTime) -> Actions<
         before.open_work_left_in(self, other)
       }
   }
+
+  // As in any call, timeouts may end work, and free places are filled.
+  claim abandons_what_ended(old @roster, @roster, result.abandon)
+  claim fills_places(before, self, result.start)
+
+  // This is a hint for `step`'s proof.
+  claim result.start.size <= before.queued_count()
 
   var actions = @time_out(now)
   prove every other: K { @open_work(other) == before.open_work_left_in(self, other) }
@@ -410,10 +401,14 @@ pub fn Coordinator.tick(edit self, now: MonotonicTime) -> Actions<K, W, R, F> {
   claim terminates
   claim only_time_passed(old self, self, result, now)
   claim fills_places(old self, self, result.start)
-  claim result.start.size <= (old self).queued_count()
+
+  // Work goes on just if anyone still wants it.
   claim every attempt: Attempt {
     (@key_of(attempt) is not none) == (old self).is_wanted(attempt, now)
   }
+
+  // This is a hint for `step`'s proof.
+  claim result.start.size <= (old self).queued_count()
 
   var actions = @time_out(now)
   actions.start = @fill_places()

@@ -3,7 +3,9 @@
 
 part of singleflight
 
-// One case for each of the methods that report something. A plain `request` has priority 0.
+// One case for each of the methods that report something. A request has two, since a case can't
+// leave out a value as a call can, and programs from before priorities write `request` with three.
+// It means the same as `request_with_priority` with a priority of 0.
 pub type Event<K: Owned, W: Owned, R: Owned, F: Owned> =
   | request(K, W, MonotonicTime?)
   | request_with_priority(K, W, MonotonicTime?, Int)
