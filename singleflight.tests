@@ -1,6 +1,6 @@
-type Flights = Coordinator<Text, Text, Int, Text>
+import ./test/helpers/common { at }
 
-fn at(seconds: Int) -> MonotonicTime { MonotonicTime.distant_past() + seconds * 1s }
+type Flights = Coordinator<Text, Text, Int, Text>
 
 fn error_text<T: Owned, E: Shown>(make: fn() -> T fails E) -> Text? {
   _ = make() catch error { return "{error}" }

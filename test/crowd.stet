@@ -1,7 +1,7 @@
 // Times a million waiters, arranged in the ways that would show a slow path, and checks the counts.
-import runtime
 import singleflight { Actions, Attempt, Coordinator, Limits, Pause, Ticket, Work }
 import tasks
+import ./helpers/common { at, fail_once, memory_counted, memory_used }
 
 const crowd = 1_000_000
 
@@ -15,7 +15,9 @@ fn Totals.add(edit self, actions: Actions<Int, Int, List<u8>, Text>) {
   @delivered += actions.deliver.size
 }
 
-fn at(micros: Int) -> MonotonicTime { MonotonicTime.distant_past() + micros * 1us }
+fn Totals.add_all(edit self, calls: [Actions<Int, Int, List<u8>, Text>]) {
+  for actions in calls { @add(actions) }
+}
 
 // Visits each number below crowd once, in no useful order.
 fn scattered(n: Int) -> Int { n * 618_041 % crowd }
@@ -72,24 +74,11 @@ fn work_through_queue(edit totals: Totals, priority_of: fn(Int) -> Int) -> List<
   started.map(work => work.key)
 }
 
-fn fail_once(edit flights: Flights, key: Int, now: MonotonicTime, edit totals: Totals) {
-  (_, asked) = flights.request(key, key, none, now)
-  totals.add(asked)
-  totals.add(flights.complete(asked.start[0].attempt, :failed("down"), now))
-}
-
-// Only a task that has a limit counts its memory. Nothing here comes near this one.
-const counted = tasks.Limits { memory: 1 << 30 }
-
-fn memory_used() -> Int {
-  counted.memory - (runtime.read(:memory_left) else panic("this task has a limit"))
-}
-
 // Each key fails and is never asked for again, so only the passing time can free its pause.
 fn fail_keys_in_turn() -> Totals {
-  var flights = Flights.new(pause: Pause(10us)), totals = Totals {}, early = 0
+  var flights = Flights.new(pause: Pause(10s)), totals = Totals {}, early = 0
   for n in 1..=crowd {
-    fail_once(edit flights, n, at(n), edit totals)
+    totals.add_all(fail_once(edit flights, n, "down", at(n)))
     if n == 1000 { early = memory_used() }
     if n > 1000 and n % 1000 == 0 and memory_used() > early + early / 10 {
       panic("memory grew from {early} to {memory_used()} bytes by time {n}")
@@ -154,20 +143,22 @@ fn main() {
     "a key each, which fails, ten paused at once",
     started: crowd,
     abandoned: 0,
-    (edit totals) => { totals = tasks.isolated(counted, fail_keys_in_turn) },
+    (edit totals) => { totals = tasks.isolated(memory_counted, fail_keys_in_turn) },
   )
 
   measure("a key each, all paused at once", started: crowd, abandoned: 0, (edit totals) => {
-    var flights = Flights.new(pause: Pause(crowd * 1us))
-    for n in 0..crowd - 1 { fail_once(edit flights, n, at(scattered(n)), edit totals) }
+    var flights = Flights.new(pause: Pause(crowd * 1s))
+    for n in 0..crowd - 1 {
+      totals.add_all(fail_once(edit flights, n, "down", at(scattered(n))))
+    }
 
     // This request ends every pause, and so starts work.
-    fail_once(edit flights, 0, at(2 * crowd), edit totals)
+    totals.add_all(fail_once(edit flights, 0, "down", at(2 * crowd)))
   })
 
   measure("one paused key", started: 1, abandoned: 0, (edit totals) => {
-    var flights = Flights.new(pause: Pause(crowd * 1us))
-    fail_once(edit flights, 0, at(0), edit totals)
+    var flights = Flights.new(pause: Pause(crowd * 1s))
+    totals.add_all(fail_once(edit flights, 0, "down", at(0)))
     for n in 1..crowd { totals.add(flights.request(0, n, none, at(n)).1) }
   })
 

@@ -1,8 +1,8 @@
 // Checks that a coordinator's memory follows the most waiters and paused keys that it has had at
 // once, and not how many have come and gone.
-import runtime
 import singleflight { Coordinator, Limits, Pause }
 import tasks
+import /test/helpers/common { at, fail_once, memory_counted, memory_used }
 
 type Flights = Coordinator<Int, Int, Int, Text>
 
@@ -11,17 +11,8 @@ const bytes_per_waiter = 700
 const bytes_per_paused_key = 500
 const bytes_when_idle = 16_000
 
-// Only a task that has a limit counts its memory. No test comes near this one.
-const limits = tasks.Limits { memory: 1 << 30 }
-
-fn memory_used() -> Int {
-  limits.memory - (runtime.read(:memory_left) else panic("this task has a limit"))
-}
-
-fn at(seconds: Int) -> MonotonicTime { MonotonicTime.distant_past() + seconds * 1s }
-
 test "slow work doesn't hold memory for the crowd that gave up on it" {
-  tasks.isolated(limits, () => {
+  tasks.isolated(memory_counted, () => {
     var flights = Flights.new()
     for key in 0..100 {
       _ = flights.request(key, 0, none, at(key))
@@ -68,7 +59,7 @@ test "however crowds come and go, memory follows the most waiters at once" (
   first: Wave,
   second: Wave,
 ) {
-  tasks.isolated(limits, () => {
+  tasks.isolated(memory_counted, () => {
     var flights = Flights.new(), most = 0
     for round in 0..100 {
       most =
@@ -82,7 +73,7 @@ test "however crowds come and go, memory follows the most waiters at once" (
 data Rush { crowd: Int where 1 <= it <= 200, shares_key: Bool, has_stayer: Bool, exit: Exit }
 
 test "however crowds pass through the queue, memory follows the most waiters at once" (rush: Rush) {
-  tasks.isolated(limits, () => {
+  tasks.isolated(memory_counted, () => {
     var flights = Flights.new(Limits(work: 1)), most = 0
     var running = flights.request(-1, 0, none, at(0)).1.start[0].attempt
     for round in 0..100 {
@@ -113,11 +104,6 @@ test "however crowds pass through the queue, memory follows the most waiters at 
   })
 }
 
-fn fail_once(edit flights: Flights, key: Int, failure: Text, now: MonotonicTime) {
-  attempt = flights.request(key, 0, none, now).1.start[0].attempt
-  _ = flights.complete(attempt, :failed(failure), now)
-}
-
 // Keys that are never asked for again fail in every round, and are invalidated or just left.
 data Outage {
   keys: Int where 1 <= it <= 100,
@@ -126,14 +112,14 @@ data Outage {
 }
 
 test "however keys fail, memory follows the most that are paused at once" (outage: Outage) {
-  tasks.isolated(limits, () => {
+  tasks.isolated(memory_counted, () => {
     // A pause that would outlast the test shows whether invalidating frees all of it.
     length = if outage.invalidates { 1h } else { outage.pause_rounds * 1s }
     most = if outage.invalidates { outage.keys } else { outage.pause_rounds * outage.keys }
     var flights = Flights.new(pause: Pause(length))
     for round in 0..100 {
       keys = List.filled_by(outage.keys, n => round * outage.keys + n)
-      for key in keys { fail_once(edit flights, key, "down", at(round)) }
+      for key in keys { _ = fail_once(edit flights, key, "down", at(round)) }
       expect memory_used() <= bytes_when_idle + most * bytes_per_paused_key
       if outage.invalidates {
         for key in keys { _ = flights.invalidate(key, at(round)) }
@@ -143,10 +129,10 @@ test "however keys fail, memory follows the most that are paused at once" (outag
 }
 
 test "a large failure is kept once for all of a pause's requests, and freed when the pause ends" {
-  tasks.isolated(limits, () => {
+  tasks.isolated(memory_counted, () => {
     size = 1 << 20
     var flights = Flights.new(pause: Pause(10s))
-    fail_once(edit flights, 0, "x".repeat(size), at(0))
+    _ = fail_once(edit flights, 0, "x".repeat(size), at(0))
     answers = List.filled_by(10, waiter => flights.request(0, waiter, none, at(9)).1)
     expect size <= memory_used() < 2 * size
     _ = take answers
