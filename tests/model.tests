@@ -109,23 +109,20 @@ fn Model.is_full(self) -> Bool {
 }
 
 fn Model.ask(edit self, page: Page, request: Request, now: MonotonicTime, edit todo: Todo) {
-  is_too_late = request.deadline is some(time) and time <= now
-  if not is_too_late and @paused_with(page) is some(reason) {
-    @requests.push(request)
-    @answer(@requests.size - 1, :failed(Frozen.of(reason)), edit todo)
-    return
-  }
-
-  var attempt = if is_too_late { none } else { @open_job(page) }
-  is_refused = attempt is none and not is_too_late and @is_full()
-  if attempt is none and not is_too_late and not is_refused {
-    attempt = @jobs.size
+  ticket = @requests.size
+  @requests.push(request)
+  if request.deadline is some(time) and time <= now {
+    @answer(ticket, :timed_out, edit todo)
+  } else if @paused_with(page) is some(reason) {
+    @answer(ticket, :failed(Frozen.of(reason)), edit todo)
+  } else if @open_job(page) is some(job) {
+    @requests[ticket].attempt = job
+  } else if @is_full() {
+    @answer(ticket, :overloaded, edit todo)
+  } else {
+    @requests[ticket].attempt = @jobs.size
     @jobs.push(Job { page })
   }
-
-  @requests.push(Request { ..request, attempt })
-  if is_refused { @answer(@requests.size - 1, :overloaded, edit todo) }
-  @time_out(now, edit todo)
 }
 
 fn Model.report(edit self, event: Report, now: MonotonicTime) -> Todo {
@@ -253,24 +250,56 @@ test "it agrees with the model with a pause" (
   )
 }
 
-// Several keys are often paused at once here, while the clock wanders both ways.
-test "it agrees with the model over long runs of failures" {
-  var rng = random.new(u64(each(0..10)))
-  moves = List<(Gap, Move)>.filled_by(300, _ => {
+type MoveKind = finish | break_down | purge | leave | idle | ask_patiently | urge | ask
+
+// What a long run's moves are drawn from.
+data Mix {
+  // Each kind of move, with its share of them.
+  shares: List<(MoveKind, Size)>,
+  // A completion counts back by less than this.
+  attempts_back: Int,
+  priorities: List<Int>,
+  gaps: List<Gap>,
+}
+
+fn Mix.draw(self, count: Size, seed: u64) -> List<(Gap, Move)> {
+  var rng = random.new(seed)
+  kinds = @shares.flat_map(((kind, share)) => List.filled(share, kind))
+  List<(Gap, Move)>.filled_by(count, _ => {
     page = Page.all[rng.below(3)]
-    move: Move = match rng.below(20) {
-      0 => :finish(rng.below(4))
-      1..=7 => :break_down(rng.below(4))
-      8..=9 => :purge(page)
-      10 => :leave(rng.below(7))
-      11 => :idle
-      12..=14 => :ask(page, none)
-      else => :urge(page, rng.below(9), rng.below(3))
+    move: Move = match kinds[rng.below(kinds.size)] {
+      :finish => :finish(rng.below(@attempts_back))
+      :break_down => :break_down(rng.below(@attempts_back))
+      :purge => :purge(page)
+      :leave => :leave(rng.below(7))
+      :idle => :idle
+      :ask_patiently => :ask(page, none)
+      :urge => :urge(page, rng.below(9), @priorities[rng.below(@priorities.size)])
+      :ask => :ask(page, rng.below(9))
     }
 
-    (rng.below(4) - 1, move)
+    (@gaps[rng.below(@gaps.size)], move)
   })
+}
 
+// Several keys are often paused at once here, while the clock wanders both ways.
+test "it agrees with the model over long runs of failures" {
+  mix = Mix {
+    shares: [
+      (:finish, 1),
+      (:break_down, 7),
+      (:purge, 2),
+      (:leave, 1),
+      (:idle, 1),
+      (:ask_patiently, 3),
+      (:urge, 5),
+    ],
+    attempts_back: 4,
+    priorities: [0, 1, 2],
+    gaps: [-1, 0, 1, 2],
+  }
+
+  moves = mix.draw(300, seed: u64(each(0..10)))
   limits: (Int?, Int?) = each((none, none), (1, none), (1, 0), (2, 1))
   expect_agreement(
     Model { work_limit: limits.0, queue_limit: limits.1, pause: each(1s, 6s) },
@@ -280,22 +309,22 @@ test "it agrees with the model over long runs of failures" {
 
 // Generated lists are short, and seldom gather a crowd on one piece of work.
 test "it agrees with the model over long, crowded runs" {
-  var rng = random.new(u64(each(0..10)))
-  moves = List<(Gap, Move)>.filled_by(400, _ => {
-    page = Page.all[rng.below(3)]
-    move: Move = match rng.below(20) {
-      0 => :finish(rng.below(7))
-      1 => :break_down(rng.below(7))
-      2 => :purge(page)
-      3..=6 => :leave(rng.below(7))
-      7..=8 => :ask(page, none)
-      9..=14 => :urge(page, rng.below(9), rng.below(4) - 1)
-      else => :ask(page, rng.below(9))
-    }
+  mix = Mix {
+    shares: [
+      (:finish, 1),
+      (:break_down, 1),
+      (:purge, 1),
+      (:leave, 4),
+      (:ask_patiently, 2),
+      (:urge, 6),
+      (:ask, 5),
+    ],
+    attempts_back: 7,
+    priorities: [-1, 0, 1, 2],
+    gaps: [1, 0, 0, 0],
+  }
 
-    (if rng.below(4) == 0 { 1 } else { 0 }, move)
-  })
-
+  moves = mix.draw(400, seed: u64(each(0..10)))
   limits: (Int?, Int?) = each((none, none), (1, none), (2, none), (1, 0), (1, 2), (2, 1))
   expect_agreement(Model { work_limit: limits.0, queue_limit: limits.1 }, moves)
 }
