@@ -20,11 +20,24 @@ fn described(actions: Actions<Text, Text, Int, Text>) -> List<Text> {
     })
 }
 
+// Makes a request, and describes its actions. A test only calls `request` itself if it needs the
+// ticket, the actions as they are, or other types.
+fn ask(
+  edit flights: Flights,
+  key: Text,
+  waiter: Text,
+  deadline: MonotonicTime? = none,
+  now: MonotonicTime = at(0),
+  priority: Int = 0,
+) -> List<Text> {
+  described(flights.request(key, waiter, deadline, now, priority).1)
+}
+
 test "requests for one key share its work, and other keys get their own" {
   var flights = Flights.new()
-  expect described(flights.request("a", "ann", none, at(0)).1) == ["start a #0"]
-  expect described(flights.request("b", "bo", none, at(0)).1) == ["start b #1"]
-  expect described(flights.request("a", "cy", none, at(0)).1) == []
+  expect ask(edit flights, "a", "ann") == ["start a #0"]
+  expect ask(edit flights, "b", "bo") == ["start b #1"]
+  expect ask(edit flights, "a", "cy") == []
   expect flights.waiter_count() == 3 and flights.work_count() == 2
   expect described(flights.complete(Attempt(0), :ok(7), at(0))) == ["ann gets 7", "cy gets 7"]
   expect described(flights.complete(Attempt(1), :ok(8), at(0))) == ["bo gets 8"]
@@ -33,19 +46,19 @@ test "requests for one key share its work, and other keys get their own" {
 
 test "a failure reaches every waiter, and the next request tries again" {
   var flights = Flights.new()
-  _ = flights.request("a", "ann", none, at(0))
-  _ = flights.request("a", "bo", none, at(0))
+  _ = ask(edit flights, "a", "ann")
+  _ = ask(edit flights, "a", "bo")
   expect described(flights.complete(Attempt(0), :failed("down"), at(0)))
     == ["ann fails: down", "bo fails: down"]
 
-  expect described(flights.request("a", "cy", none, at(0)).1) == ["start a #1"]
+  expect ask(edit flights, "a", "cy") == ["start a #1"]
 }
 
 test "a repeated completion doesn't answer for newer work with the same key" {
   var flights = Flights.new()
-  _ = flights.request("a", "ann", none, at(0))
+  _ = ask(edit flights, "a", "ann")
   _ = flights.complete(Attempt(0), :ok(7), at(0))
-  _ = flights.request("a", "bo", none, at(0))
+  _ = ask(edit flights, "a", "bo")
   expect described(flights.complete(Attempt(0), :ok(7), at(0))) == []
   expect described(flights.complete(Attempt(1), :ok(8), at(0))) == ["bo gets 8"]
 }
@@ -71,7 +84,7 @@ test "work is abandoned only when its last waiter leaves, even if another one st
 test "those who stay get the result, in the order that they asked" {
   var flights = Flights.new()
   (ann, _) = flights.request("a", "ann", none, at(0))
-  for name in ["bo", "cy", "di"] { _ = flights.request("a", name, none, at(0)) }
+  for name in ["bo", "cy", "di"] { _ = ask(edit flights, "a", name) }
   _ = flights.cancel(ann, at(0))
   expect described(flights.complete(Attempt(0), :ok(7), at(0)))
     == ["bo gets 7", "cy gets 7", "di gets 7"]
@@ -91,19 +104,19 @@ test "abandoned work doesn't answer for newer work with the same key" {
   var flights = Flights.new()
   (ann, _) = flights.request("a", "ann", none, at(0))
   _ = flights.cancel(ann, at(0))
-  expect described(flights.request("a", "bo", none, at(0)).1) == ["start a #1"]
+  expect ask(edit flights, "a", "bo") == ["start a #1"]
   expect described(flights.complete(Attempt(0), :failed("aborted"), at(0))) == []
-  expect described(flights.request("a", "cy", none, at(0)).1) == []
+  expect ask(edit flights, "a", "cy") == []
   expect described(flights.complete(Attempt(1), :ok(8), at(0))) == ["bo gets 8", "cy gets 8"]
 }
 
 test "after an invalidation, new requests start afresh and earlier ones keep their work" {
   var flights = Flights.new()
-  _ = flights.request("a", "ann", none, at(0))
+  _ = ask(edit flights, "a", "ann")
   expect flights.current_attempt("a") == Attempt(0)
   expect described(flights.invalidate("a", at(0))) == []
   expect flights.current_attempt("a") is none
-  expect described(flights.request("a", "bo", none, at(0)).1) == ["start a #1"]
+  expect ask(edit flights, "a", "bo") == ["start a #1"]
   expect described(flights.complete(Attempt(1), :ok(8), at(0))) == ["bo gets 8"]
   expect described(flights.complete(Attempt(0), :ok(7), at(0))) == ["ann gets 7"]
 }
@@ -112,30 +125,30 @@ test "newer work stays open to requests when invalidated work ends" {
   var flights = Flights.new()
   (ann, _) = flights.request("a", "ann", none, at(0))
   expect described(flights.invalidate("a", at(0))) == []
-  _ = flights.request("a", "bo", none, at(0))
+  _ = ask(edit flights, "a", "bo")
   if each(true, false) {
     expect described(flights.complete(Attempt(0), :ok(7), at(0))) == ["ann gets 7"]
   } else {
     expect described(flights.cancel(ann, at(0))) == ["abandon a #0", "ann is canceled"]
   }
 
-  expect described(flights.request("a", "cy", none, at(0)).1) == []
+  expect ask(edit flights, "a", "cy") == []
   expect described(flights.complete(Attempt(1), :ok(8), at(0))) == ["bo gets 8", "cy gets 8"]
 }
 
 test "invalidating an idle key affects neither other keys nor its own later work" {
   var flights = Flights.new()
-  _ = flights.request("a", "ann", none, at(0))
+  _ = ask(edit flights, "a", "ann")
   expect described(flights.invalidate("b", at(0))) == []
-  expect described(flights.request("a", "bo", none, at(0)).1) == []
-  expect described(flights.request("b", "cy", none, at(0)).1) == ["start b #1"]
-  expect described(flights.request("b", "di", none, at(0)).1) == []
+  expect ask(edit flights, "a", "bo") == []
+  expect ask(edit flights, "b", "cy") == ["start b #1"]
+  expect ask(edit flights, "b", "di") == []
 }
 
 test "each waiter times out at its own deadline, and the last one takes the work with it" {
   var flights = Flights.new()
-  _ = flights.request("a", "ann", at(9), at(0))
-  _ = flights.request("a", "bo", at(5), at(1))
+  _ = ask(edit flights, "a", "ann", deadline: at(9))
+  _ = ask(edit flights, "a", "bo", deadline: at(5), now: at(1))
   expect flights.next_deadline() == at(5)
   expect described(flights.tick(at(5) - 1us)) == []
   expect described(flights.tick(at(5))) == ["bo times out"]
@@ -146,25 +159,25 @@ test "each waiter times out at its own deadline, and the last one takes the work
 
 test "timeouts come in order of deadline, and then of arrival" {
   var flights = Flights.new()
-  _ = flights.request("a", "ann", at(7), at(0))
-  _ = flights.request("b", "bo", at(5), at(0))
-  _ = flights.request("a", "cy", at(5), at(0))
-  _ = flights.request("a", "di", none, at(0))
+  _ = ask(edit flights, "a", "ann", deadline: at(7))
+  _ = ask(edit flights, "b", "bo", deadline: at(5))
+  _ = ask(edit flights, "a", "cy", deadline: at(5))
+  _ = ask(edit flights, "a", "di")
   expect described(flights.tick(MonotonicTime.distant_future()))
     == ["abandon b #1", "bo times out", "cy times out", "ann times out"]
 }
 
 test "a request that's already out of time is listed after the timeouts that were due before it came" {
   var flights = Flights.new()
-  _ = flights.request("a", "ann", at(5), at(0))
-  expect described(flights.request("b", "bo", at(each(2, 5, 6)), at(6)).1)
+  _ = ask(edit flights, "a", "ann", deadline: at(5))
+  expect ask(edit flights, "b", "bo", deadline: at(each(2, 5, 6)), now: at(6))
     == ["abandon a #0", "ann times out", "bo times out"]
 }
 
 test "a deadline beats a result or a cancellation that ties with it or is later, with no tick" {
   var flights = Flights.new()
   (ann, _) = flights.request("a", "ann", at(5), at(0))
-  _ = flights.request("a", "bo", at(9), at(0))
+  _ = ask(edit flights, "a", "bo", deadline: at(9))
   now = at(each(5, 6))
   if each(true, false) {
     expect described(flights.complete(Attempt(0), :ok(7), now)) == ["ann times out", "bo gets 7"]
@@ -176,7 +189,7 @@ test "a deadline beats a result or a cancellation that ties with it or is later,
 test "a waiter that has its outcome leaves no deadline behind" {
   var flights = Flights.new()
   (ann, _) = flights.request("a", "ann", at(5), at(0))
-  _ = flights.request("a", "bo", at(6), at(0))
+  _ = ask(edit flights, "a", "bo", deadline: at(6))
   _ = flights.cancel(ann, at(1))
   _ = flights.complete(Attempt(0), :ok(7), at(2))
   expect flights.next_deadline() is none
@@ -186,36 +199,36 @@ test "a waiter that has its outcome leaves no deadline behind" {
 test "a request that's already out of time starts nothing, and harms nobody" {
   var flights = Flights.new()
   deadline = at(each(2, 3))
-  expect described(flights.request("a", "ann", deadline, at(3)).1) == ["ann times out"]
-  expect described(flights.request("a", "bo", none, at(3)).1) == ["start a #0"]
-  expect described(flights.request("a", "cy", deadline, at(3)).1) == ["cy times out"]
+  expect ask(edit flights, "a", "ann", deadline, now: at(3)) == ["ann times out"]
+  expect ask(edit flights, "a", "bo", now: at(3)) == ["start a #0"]
+  expect ask(edit flights, "a", "cy", deadline, now: at(3)) == ["cy times out"]
   expect flights.waiter_count() == 1
 }
 
 test "a request doesn't revive work whose last waiter is out of time" {
   var flights = Flights.new()
-  _ = flights.request("a", "ann", at(5), at(0))
-  expect described(flights.request("a", "bo", none, at(5)).1)
-    == ["abandon a #0", "start a #1", "ann times out"]
+  _ = ask(edit flights, "a", "ann", deadline: at(5))
+  expect ask(edit flights, "a", "bo", now: at(5)) == ["abandon a #0", "start a #1", "ann times out"]
 }
 
 test "work is current until a call reports that its last waiter is out of time" {
   var flights = Flights.new()
-  _ = flights.request("a", "ann", at(5), at(0))
+  _ = ask(edit flights, "a", "ann", deadline: at(5))
   expect flights.current_attempt("a") == Attempt(0)
   if each(true, false) {
     _ = flights.tick(at(6))
     expect flights.current_attempt("a") is none
   }
 
-  expect flights.request("a", "bo", none, at(6)).1.start.map(work => work.attempt) == [Attempt(1)]
+  expect ask(edit flights, "a", "bo", now: at(6)).filter(line => line.starts_with("start"))
+    == ["start a #1"]
   expect flights.current_attempt("a") == Attempt(1)
 }
 
 test "a time that goes backward undoes nothing, and times nobody out" {
   var flights = Flights.new()
-  _ = flights.request("a", "ann", at(5), at(0))
-  _ = flights.request("a", "bo", at(9), at(0))
+  _ = ask(edit flights, "a", "ann", deadline: at(5))
+  _ = ask(edit flights, "a", "bo", deadline: at(9))
   expect described(flights.tick(at(6))) == ["ann times out"]
   expect described(flights.complete(Attempt(0), :ok(7), at(4))) == ["bo gets 7"]
 }
@@ -271,19 +284,9 @@ test "a waiter with a cleanup is handed back open, however its wait ends"
 
 test "a result that comes too late for its last waiter is dropped, and its work is abandoned" {
   var flights = Flights.new()
-  _ = flights.request("a", "ann", at(5), at(0))
+  _ = ask(edit flights, "a", "ann", deadline: at(5))
   expect described(flights.complete(Attempt(0), :ok(7), at(each(5, 6))))
     == ["abandon a #0", "ann times out"]
-}
-
-fn ask(
-  edit flights: Flights,
-  key: Text,
-  waiter: Text,
-  deadline: MonotonicTime? = none,
-  priority: Int = 0,
-) -> List<Text> {
-  described(flights.request(key, waiter, deadline, at(0), priority).1)
 }
 
 // The work that's under way, the work that's queued, and the waiters.
@@ -313,7 +316,7 @@ test "work beyond the limit is queued, and starts in the call that frees a place
 
 test "work that hangs keeps its place for as long as its waiters overlap" {
   var flights = Flights.new(Limits(work: 1))
-  _ = flights.request("a", "ann", at(2), at(0))
+  _ = ask(edit flights, "a", "ann", deadline: at(2))
   for second in 1..3600 {
     for key in ["a", "b"] {
       (_, actions) = flights.request(key, "bo", at(second + 2), at(second))
@@ -324,8 +327,8 @@ test "work that hangs keeps its place for as long as its waiters overlap" {
 
 test "reporting hung work as failed frees its place, and its real result then changes nothing" {
   var flights = Flights.new(Limits(work: 1))
-  expect described(flights.request("a", "ann", none, at(0)).1) == ["start a #0"]
-  expect described(flights.request("b", "bo", none, at(0)).1) == []
+  expect ask(edit flights, "a", "ann") == ["start a #0"]
+  expect ask(edit flights, "b", "bo") == []
   expect described(flights.complete(Attempt(0), :failed("too slow"), at(5)))
     == ["start b #1", "ann fails: too slow"]
 
@@ -336,8 +339,8 @@ test "reporting hung work as failed frees its place, and its real result then ch
 
 test "work that waits for another key keeps its place, however urgent that key is" {
   var flights = Flights.new(Limits(work: 1))
-  expect described(flights.request("model", "scene", none, at(0)).1) == ["start model #0"]
-  expect described(flights.request("texture", "model", none, at(0), priority: 9).1) == []
+  expect ask(edit flights, "model", "scene") == ["start model #0"]
+  expect ask(edit flights, "texture", "model", priority: 9) == []
   expect described(flights.tick(at(3600))) == []
   expect flights.work_count() == 1 and flights.queued_count() == 1
 }
@@ -355,16 +358,16 @@ test "queued work keeps its turn when its first waiter leaves" {
 test "queued work whose last waiter times out is dropped, and loses its turn" {
   var flights = Flights.new(Limits(work: 1))
   _ = ask(edit flights, "a", "ann")
-  _ = ask(edit flights, "b", "bo", at(5))
+  _ = ask(edit flights, "b", "bo", deadline: at(5))
   _ = ask(edit flights, "c", "cy")
   expect flights.next_deadline() == at(5)
-  expect described(flights.request("b", "di", none, at(5)).1) == ["bo times out"]
+  expect ask(edit flights, "b", "di", now: at(5)) == ["bo times out"]
   expect described(flights.complete(Attempt(0), :ok(7), at(5))) == ["start c #2", "ann gets 7"]
 }
 
 test "a completion for queued work is ignored, even if that call starts it" {
   var flights = Flights.new(Limits(work: 1))
-  _ = ask(edit flights, "a", "ann", at(10))
+  _ = ask(edit flights, "a", "ann", deadline: at(10))
   _ = ask(edit flights, "b", "bo")
   expect described(flights.complete(Attempt(1), :ok(7), at(0))) == []
   expect described(flights.complete(Attempt(1), :ok(7), at(10)))
@@ -388,7 +391,7 @@ test "invalidated work holds its place, and queued work isn't invalidated" {
 
 test "a call handles its event before it fills the place that a timeout freed" {
   var flights = Flights.new(Limits(work: 1))
-  _ = ask(edit flights, "a", "ann", at(10))
+  _ = ask(edit flights, "a", "ann", deadline: at(10))
   (bo, _) = flights.request("b", "bo", none, at(0))
   if each(true, false) {
     expect described(flights.cancel(bo, at(10)))
@@ -403,9 +406,9 @@ test "a call handles its event before it fills the place that a timeout freed" {
 
 test "a request that's already out of time still fills the place that a timeout freed" {
   var flights = Flights.new(Limits(work: 1))
-  _ = ask(edit flights, "a", "ann", at(10))
+  _ = ask(edit flights, "a", "ann", deadline: at(10))
   _ = ask(edit flights, "b", "bo")
-  expect described(flights.request("c", "cy", at(10), at(10)).1)
+  expect ask(edit flights, "c", "cy", deadline: at(10), now: at(10))
     == ["abandon a #0", "start b #1", "ann times out", "cy times out"]
 }
 
@@ -449,15 +452,20 @@ test "any whole number is a priority, and a request that gives none has 0" {
   flights = flights.step(:request("plain", "di", none), at(0)).next
   flights = flights.step(:request_with_priority("high", "ed", none, 1), at(0)).next
   _ = ask(edit flights, "highest", "flo", priority: Int.max_value())
-  expect run_to_the_end(edit flights).filter(line => line.starts_with("start"))
-    == ["start highest #5", "start high #4", "start plain #3", "start low #2", "start lowest #1"]
+
+  // `ask` always passes a priority.
+  _ = flights.request("default", "gus", none, at(0))
+  expect run_to_the_end(edit flights).filter(line => line.starts_with("start")) == [
+    "start highest #5", "start high #4", "start plain #3", "start default #6", "start low #2",
+    "start lowest #1",
+  ]
 }
 
 test "places are filled only after all of a call's timeouts, and by priority" {
   var flights = Flights.new(Limits(work: 2))
-  _ = ask(edit flights, "a", "ann", at(10))
-  _ = ask(edit flights, "b", "bo", at(11))
-  _ = ask(edit flights, "c", "cy", at(12))
+  _ = ask(edit flights, "a", "ann", deadline: at(10))
+  _ = ask(edit flights, "b", "bo", deadline: at(11))
+  _ = ask(edit flights, "c", "cy", deadline: at(12))
   _ = ask(edit flights, "d", "di")
   _ = ask(edit flights, "e", "ed", priority: 1)
   _ = ask(edit flights, "f", "flo")
@@ -472,23 +480,23 @@ test "places are filled only after all of a call's timeouts, and by priority" {
 
 test "a request competes with the queue for the place that its own call frees" {
   var flights = Flights.new(Limits(work: 1))
-  _ = ask(edit flights, "a", "ann", at(10))
+  _ = ask(edit flights, "a", "ann", deadline: at(10))
   _ = ask(edit flights, "b", "bo")
   (priority, started) = each((0, "start b #1"), (1, "start c #2"))
-  expect described(flights.request("c", "cy", none, at(10), priority).1)
+  expect ask(edit flights, "c", "cy", now: at(10), priority: priority)
     == ["abandon a #0", started, "ann times out"]
 }
 
 test "a full queue refuses new work at any priority, until a timeout makes room" {
   var flights = Flights.new(Limits(work: 1, queue: 1))
-  _ = ask(edit flights, "a", "ann", at(10))
+  _ = ask(edit flights, "a", "ann", deadline: at(10))
   _ = ask(edit flights, "b", "bo")
   (refused, actions) = flights.request("c", "cy", none, at(5), priority: 9)
   expect described(actions) == ["cy is refused"] and actions.deliver[0].ticket == refused
   expect described(flights.cancel(refused, at(5))) == []
-  expect described(flights.request("b", "di", none, at(5)).1) == []
-  expect described(flights.request("d", "ed", at(5), at(5)).1) == ["ed times out"]
-  expect described(flights.request("c", "flo", none, at(10), priority: 9).1)
+  expect ask(edit flights, "b", "di", now: at(5)) == []
+  expect ask(edit flights, "d", "ed", deadline: at(5), now: at(5)) == ["ed times out"]
+  expect ask(edit flights, "c", "flo", now: at(10), priority: 9)
     == ["abandon a #0", "start c #2", "ann times out"]
 
   expect counts(flights) == (1, 1, 3) and flights.current_attempt("b") is none
@@ -496,24 +504,20 @@ test "a full queue refuses new work at any priority, until a timeout makes room"
 
 test "with a queue limit of 0, a request starts work, joins it or is refused" {
   var flights = Flights.new(Limits(work: 1, queue: 0))
-  expect ask(edit flights, "a", "ann", at(10)) == ["start a #0"]
+  expect ask(edit flights, "a", "ann", deadline: at(10)) == ["start a #0"]
   expect ask(edit flights, "b", "bo") == ["bo is refused"]
-  expect ask(edit flights, "a", "cy", at(5)) == []
-  expect described(flights.request("b", "di", none, at(5)).1) == ["cy times out", "di is refused"]
+  expect ask(edit flights, "a", "cy", deadline: at(5)) == []
+  expect ask(edit flights, "b", "di", now: at(5)) == ["cy times out", "di is refused"]
 
   // Invalidated work can't be joined, and still holds its place.
   _ = flights.invalidate("a", at(5))
-  expect described(flights.request("a", "ed", none, at(5)).1) == ["ed is refused"]
+  expect ask(edit flights, "a", "ed", now: at(5)) == ["ed is refused"]
 }
 
 test "limits whose sum is too large for an Int refuse nobody" {
   var flights = Flights.new(Limits(work: each(1, Int.max_value()), queue: Int.max_value()))
   for key in ["a", "b", "c"] { _ = ask(edit flights, key, "ann") }
   expect flights.waiter_count() == 3
-}
-
-fn ask_at(edit flights: Flights, key: Text, waiter: Text, seconds: Int) -> List<Text> {
-  described(flights.request(key, waiter, none, at(seconds)).1)
 }
 
 // With a pause of 10, work for "a" starts at 0, and fails with "down" at 5.
@@ -533,7 +537,7 @@ test "without a pause, work starts again at the time that it failed" {
   var flights = Flights.new()
   _ = ask(edit flights, "a", "ann")
   _ = flights.complete(Attempt(0), :failed("down"), at(5))
-  expect ask_at(edit flights, "a", "bo", 5) == ["start a #1"]
+  expect ask(edit flights, "a", "bo", now: at(5)) == ["start a #1"]
 }
 
 test "a paused key's requests get its failure at once, and don't lengthen the pause" {
@@ -548,50 +552,51 @@ test "a paused key's requests get its failure at once, and don't lengthen the pa
     expect described(flights.cancel(ticket, at(seconds))) == []
   }
 
-  expect ask_at(edit flights, "a", "di", 15) == ["start a #1"]
+  expect ask(edit flights, "a", "di", now: at(15)) == ["start a #1"]
 }
 
 test "a pause leaves other keys alone, and a success pauses nothing" {
   var flights = after_failure()
-  expect ask_at(edit flights, "b", "bo", 6) == ["start b #1"]
+  expect ask(edit flights, "b", "bo", now: at(6)) == ["start b #1"]
   expect described(flights.complete(Attempt(1), :ok(7), at(7))) == ["bo gets 7"]
-  expect ask_at(edit flights, "b", "cy", 8) == ["start b #2"]
-  expect ask_at(edit flights, "a", "di", 8) == ["di fails: down"]
+  expect ask(edit flights, "b", "cy", now: at(8)) == ["start b #2"]
+  expect ask(edit flights, "a", "di", now: at(8)) == ["di fails: down"]
 }
 
 test "a repeated failure doesn't change a pause, and newer work's failure begins its own" {
   var flights = after_failure()
   expect described(flights.complete(Attempt(0), :failed("late"), at(12))) == []
-  expect ask_at(edit flights, "a", "bo", 14) == ["bo fails: down"]
-  expect ask_at(edit flights, "a", "cy", 15) == ["start a #1"]
+  expect ask(edit flights, "a", "bo", now: at(14)) == ["bo fails: down"]
+  expect ask(edit flights, "a", "cy", now: at(15)) == ["start a #1"]
   expect described(flights.complete(Attempt(1), :failed("busy"), at(16))) == ["cy fails: busy"]
-  expect ask_at(edit flights, "a", "di", 25) == ["di fails: busy"]
-  expect ask_at(edit flights, "a", "ed", 26) == ["start a #2"]
+  expect ask(edit flights, "a", "di", now: at(25)) == ["di fails: busy"]
+  expect ask(edit flights, "a", "ed", now: at(26)) == ["start a #2"]
 }
 
 test "a failure that reaches no waiter pauses nothing" {
   var flights = Flights.new(pause: Pause(10s))
-  _ = ask(edit flights, "a", "ann", at(5))
+  _ = ask(edit flights, "a", "ann", deadline: at(5))
   expect described(flights.complete(Attempt(0), :failed("down"), at(5)))
     == ["abandon a #0", "ann times out"]
 
-  expect ask_at(edit flights, "a", "bo", 6) == ["start a #1"]
+  expect ask(edit flights, "a", "bo", now: at(6)) == ["start a #1"]
 }
 
 test "a pause holds no place, and comes after a deadline but before overload" {
   var flights = after_failure(Limits(work: 1, queue: 0))
-  expect described(flights.request("b", "bo", at(8), at(6)).1) == ["start b #1"]
-  expect described(flights.request("a", "cy", none, at(7), priority: 9).1) == ["cy fails: down"]
-  expect ask_at(edit flights, "c", "di", 7) == ["di is refused"]
-  expect ask_at(edit flights, "a", "ed", 8) == ["abandon b #1", "bo times out", "ed fails: down"]
-  expect described(flights.request("a", "flo", at(9), at(9)).1) == ["flo times out"]
+  expect ask(edit flights, "b", "bo", deadline: at(8), now: at(6)) == ["start b #1"]
+  expect ask(edit flights, "a", "cy", now: at(7), priority: 9) == ["cy fails: down"]
+  expect ask(edit flights, "c", "di", now: at(7)) == ["di is refused"]
+  expect ask(edit flights, "a", "ed", now: at(8))
+    == ["abandon b #1", "bo times out", "ed fails: down"]
+  expect ask(edit flights, "a", "flo", deadline: at(9), now: at(9)) == ["flo times out"]
 }
 
 test "a request for a paused key still fills the place that a timeout freed" {
   var flights = after_failure(Limits(work: 1))
-  _ = flights.request("b", "bo", at(8), at(6))
-  _ = ask_at(edit flights, "c", "cy", 6)
-  expect ask_at(edit flights, "a", "di", 8)
+  _ = ask(edit flights, "b", "bo", deadline: at(8), now: at(6))
+  _ = ask(edit flights, "c", "cy", now: at(6))
+  expect ask(edit flights, "a", "di", now: at(8))
     == ["abandon b #1", "start c #2", "bo times out", "di fails: down"]
 }
 
@@ -599,16 +604,16 @@ test "a pause isn't counted or waited for, and stays over if the time goes backw
   var flights = after_failure()
   expect counts(flights) == (0, 0, 0) and flights.next_deadline() is none
   expect described(flights.tick(at(15))) == []
-  expect ask_at(edit flights, "a", "bo", 12) == ["start a #1"]
+  expect ask(edit flights, "a", "bo", now: at(12)) == ["start a #1"]
 }
 
 test "each pause is counted from its own call's time, even if that's earlier than the last" {
   var flights = after_failure()
-  _ = ask_at(edit flights, "b", "bo", 14)
+  _ = ask(edit flights, "b", "bo", now: at(14))
   _ = flights.complete(Attempt(1), :failed("busy"), at(2))
-  expect ask_at(edit flights, "b", "cy", 11) == ["cy fails: busy"]
-  expect ask_at(edit flights, "b", "di", 12) == ["start b #2"]
-  expect ask_at(edit flights, "a", "ed", 12) == ["ed fails: down"]
+  expect ask(edit flights, "b", "cy", now: at(11)) == ["cy fails: busy"]
+  expect ask(edit flights, "b", "di", now: at(12)) == ["start b #2"]
+  expect ask(edit flights, "a", "ed", now: at(12)) == ["ed fails: down"]
 }
 
 test "a pause that would end after the last possible time isn't cut short" {
@@ -616,17 +621,17 @@ test "a pause that would end after the last possible time isn't cut short" {
   var flights = Flights.new(pause: Pause(10s))
   _ = ask(edit flights, "a", "ann")
   _ = flights.complete(Attempt(0), :failed("down"), last - each(0s, 9s))
-  expect described(flights.request("a", "bo", none, last).1) == ["bo fails: down"]
+  expect ask(edit flights, "a", "bo", now: last) == ["bo fails: down"]
 }
 
 test "invalidating a key ends its pause, which leaves nothing to cut the next one short" {
   var flights = after_failure()
   expect described(flights.invalidate("b", at(6))) == []
-  expect ask_at(edit flights, "a", "bo", 6) == ["bo fails: down"]
+  expect ask(edit flights, "a", "bo", now: at(6)) == ["bo fails: down"]
   expect described(flights.invalidate("a", at(6))) == []
-  expect ask_at(edit flights, "a", "cy", 6) == ["start a #1"]
+  expect ask(edit flights, "a", "cy", now: at(6)) == ["start a #1"]
   _ = flights.complete(Attempt(1), :failed("busy"), at(7))
-  expect ask_at(edit flights, "a", "di", 16) == ["di fails: busy"]
+  expect ask(edit flights, "a", "di", now: at(16)) == ["di fails: busy"]
 }
 
 test "invalidated work's failure only reaches those who were already waiting" {
@@ -636,7 +641,8 @@ test "invalidated work's failure only reaches those who were already waiting" {
   has_newer_work = each(true, false)
   if has_newer_work { _ = ask(edit flights, "a", "bo") }
   expect described(flights.complete(Attempt(0), :failed("down"), at(5))) == ["ann fails: down"]
-  expect ask_at(edit flights, "a", "cy", 6) == if has_newer_work { [] } else { ["start a #1"] }
+  expect ask(edit flights, "a", "cy", now: at(6))
+    == if has_newer_work { [] } else { ["start a #1"] }
 }
 
 test "however invalidated work ends, it leaves newer work's pause alone" {
@@ -646,8 +652,8 @@ test "however invalidated work ends, it leaves newer work's pause alone" {
   _ = ask(edit flights, "a", "bo")
   expect described(flights.complete(Attempt(1), :failed("busy"), at(5))) == ["bo fails: busy"]
   _ = flights.complete(Attempt(0), each(:ok(7), :failed("stale")), at(8))
-  expect ask_at(edit flights, "a", "cy", 14) == ["cy fails: busy"]
-  expect ask_at(edit flights, "a", "di", 15) == ["start a #2"]
+  expect ask(edit flights, "a", "cy", now: at(14)) == ["cy fails: busy"]
+  expect ask(edit flights, "a", "di", now: at(15)) == ["start a #2"]
 }
 
 test "step pauses a key in the next state, and not in the earlier one" {
@@ -675,8 +681,8 @@ test "an error says which limit or length was wrong" {
 
 test "a cancellation is listed after the call's timeouts, and so is the work that it abandons" {
   var flights = Flights.new()
-  _ = ask(edit flights, "a", "ann", at(7))
-  _ = ask(edit flights, "b", "bo", at(5))
+  _ = ask(edit flights, "a", "ann", deadline: at(7))
+  _ = ask(edit flights, "b", "bo", deadline: at(5))
   (cy, _) = flights.request("c", "cy", none, at(0))
   expect described(flights.cancel(cy, at(8))) == [
     "abandon b #1", "abandon a #0", "abandon c #2", "bo times out", "ann times out",
@@ -687,7 +693,7 @@ test "a cancellation is listed after the call's timeouts, and so is the work tha
 test "a request is judged by its own time, even if that's earlier than the last" {
   var flights = Flights.new()
   _ = flights.tick(at(10))
-  expect described(flights.request("a", "ann", at(5), at(4)).1) == ["start a #0"]
+  expect ask(edit flights, "a", "ann", deadline: at(5), now: at(4)) == ["start a #0"]
   expect flights.next_deadline() == at(5)
   expect described(flights.tick(at(5))) == ["abandon a #0", "ann times out"]
 }
@@ -697,7 +703,7 @@ test "queued work loses a waiter's priority in the call where that waiter times 
   _ = ask(edit flights, "a", "ann")
   _ = ask(edit flights, "b", "bo")
   _ = ask(edit flights, "c", "cy", priority: 5)
-  _ = ask(edit flights, "b", "di", at(5), priority: 9)
+  _ = ask(edit flights, "b", "di", deadline: at(5), priority: 9)
   if each(true, false) {
     expect described(flights.complete(Attempt(0), :ok(7), at(4))) == ["start b #1", "ann gets 7"]
   } else {
@@ -708,16 +714,16 @@ test "queued work loses a waiter's priority in the call where that waiter times 
 
 test "once invalidating has ended its pause, a key needs room like any other" {
   var flights = after_failure(Limits(work: 1, queue: 0))
-  expect ask_at(edit flights, "b", "bo", 6) == ["start b #1"]
-  expect ask_at(edit flights, "a", "cy", 6) == ["cy fails: down"]
+  expect ask(edit flights, "b", "bo", now: at(6)) == ["start b #1"]
+  expect ask(edit flights, "a", "cy", now: at(6)) == ["cy fails: down"]
   expect described(flights.invalidate("a", at(7))) == []
-  expect ask_at(edit flights, "a", "di", 7) == ["di is refused"]
+  expect ask(edit flights, "a", "di", now: at(7)) == ["di is refused"]
   expect described(flights.complete(Attempt(1), :ok(7), at(8))) == ["bo gets 7"]
-  expect ask_at(edit flights, "a", "ed", 8) == ["start a #2"]
+  expect ask(edit flights, "a", "ed", now: at(8)) == ["start a #2"]
 }
 
 test "a repeated failure still reports the time, and so ends a pause that's over" {
   var flights = after_failure()
   expect described(flights.complete(Attempt(0), :failed("down"), at(15))) == []
-  expect ask_at(edit flights, "a", "bo", 12) == ["start a #1"]
+  expect ask(edit flights, "a", "bo", now: at(12)) == ["start a #1"]
 }
