@@ -1,25 +1,16 @@
 #!/bin/sh
-# Checks that a user can release README.md's examples, and that they print what it says.
+# Checks that a user can release each of README.md's examples as it's shown, and that it prints
+# what README.md says.
 set -eu
 . test/helpers/user_project.sh
 
-# Prints the example that has this number, counting from 1.
-example() {
-  awk -v wanted="$1" '/^```/ { inside = /stet/ && ++count == wanted; next } inside' README.md
+# Prints README.md's block that has this language and this number, counting from 1.
+block() {
+  awk -v fence="\`\`\`$1" -v wanted="$2" \
+    '/^```/ { inside = $0 == fence && ++count == wanted; next } inside' README.md
 }
 
-example 1 | release_and_expect "load grass.png" "hill times out" "field gets 3 bytes"
-
-# The others add to the first one's import, and need a main that calls them.
-{
-  example 1 | sed -e '1s/ }$/, Limits, Pause }/' -e '/^fn main/,$d'
-  example 2
-  example 3
-  cat <<'STET'
-fn main() {
-  load_scene(Clock.monotonic())
-  load_from_bad_disk(Clock.monotonic())
-}
-STET
-} | release_and_expect "load grass.png" "beach is refused" "load face.png" "hill gets 3 bytes" \
-  "load grass.png" "hill fails: down" "field fails: down" "load grass.png"
+examples=$(grep -c '^```stet$' README.md)
+for number in $(seq "$examples"); do
+  block stet "$number" | release_and_expect "$(block text "$number")"
+done
