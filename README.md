@@ -79,7 +79,7 @@ your types, which takes up to a minute or so.
 | `cancel(ticket, now)` | Ends one wait, unless it has ended already. |
 | `invalidate(key, now)` | Makes later requests start afresh, even if the key was paused. Those already waiting stay with their work. Queued work isn't affected. |
 | `tick(now)` | Only reports the time. Call it at `next_deadline()`, or once a frame. |
-| `step(event, now)` | Does any of those five, and returns the next state with the actions and any ticket. The others change the state in place. To give a priority, use the event `:request_with_priority`. |
+| `step(event, now)` | Does any of the five calls just above, and returns the next state with the actions and any ticket. The others change the state in place. To give a priority, use the event `:request_with_priority`. |
 | `current_attempt(key)` | Returns the key's attempt that's under way and hasn't been invalidated, as of the last report. A later request joins it only if one of its waiters still has time by then. If you keep a cache, ask before you call `complete`, and store only that attempt's result. |
 | `is_waiting(ticket)`, `waiter_count()`, `work_count()`, `queued_count()` | Say what's outstanding. Queued waiters count as waiting, but `work_count` is only the work that's under way. |
 
